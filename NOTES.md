@@ -1,0 +1,16 @@
+# Notes
+
+## Open questions about the spec
+- **Should a small image be enlarged to fill its box?** The spec says "crops and shrinks", so nothing is enlarged. A `fill` of an image that doesn't cover its box is cropped to the box's shape, and comes back smaller than the box. The promise says so.
+- **What color is an area that's fully transparent?** A solid color has to stay "exactly that color", even if its alpha is 0. So such an area keeps the average of its hidden colors, with alpha 0. Shrinking doesn't scrub what's hidden there.
+- **Should the average be in linear light?** The spec names no color space, so the bytes are averaged as they are. Fine black and white stripes come out as 128, and not as sRGB's 188.
+- **Which raw formats?** The spec names none. There is one: 8-bit RGBA, not premultiplied.
+
+## Rules that must always hold
+1. Each version has exactly the dimensions that I was promised at the start: every row once, in order, at its full width, under its own label.
+2. A `fit` stays within my box and shows the whole image. A `fill` fills my box if the image is large enough, and shows the middle. Neither is stretched by more than rounding to whole pixels.
+3. Each pixel is the average of the area under it, and a source pixel counts for as much as it's opaque.
+4. An image of one solid color stays exactly that color at every size.
+5. The hidden color of fully transparent pixels never bleeds into visible ones.
+6. I get a row as soon as I've sent the rows under it, and a taller image takes no more of the server's memory.
+7. I'm never told that an image is done when it isn't, and nobody else's image gets into mine.
