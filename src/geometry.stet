@@ -1,0 +1,49 @@
+// Decides how large each version is, and which part of the source it shows.
+
+pub const max_side = 1_000_000
+
+pub type Side = Int where 1 <= it <= max_side
+pub type Position = Int where 0 <= it <= max_side
+
+pub data Dimensions { width: Side, height: Side }
+
+pub type Mode = fit
+
+// One direction of a version: the `length` source pixels from `start` on become `count` pixels.
+pub data Axis { start: Position, length: Side, count: Side } where count <= length
+
+pub data Plan { source: Dimensions, across: Axis, down: Axis }
+  where across.start + across.length <= source.width, down.start + down.length <= source.height
+
+pub fn Plan.output(self) -> Dimensions { Dimensions { width: @across.count, height: @down.count } }
+
+pub fn plan(source: Dimensions, mode: Mode, box: Dimensions) -> Plan {
+  match mode {
+    :fit => centered(source, source, shrunk_to_fit(source, box))
+  }
+}
+
+// Returns the largest dimensions in the shape of `shape` that exceed neither it nor `bounds`.
+fn shrunk_to_fit(shape: Dimensions, bounds: Dimensions) -> Dimensions {
+  if shape.width <= bounds.width and shape.height <= bounds.height { return shape }
+  if shape.width * bounds.height >= shape.height * bounds.width {
+    Dimensions { width: bounds.width, height: scaled(shape.height, bounds.width, shape.width) }
+  } else {
+    Dimensions { width: scaled(shape.width, bounds.height, shape.height), height: bounds.height }
+  }
+}
+
+// Scales a side to the nearest whole pixel. A sliver keeps one pixel, so that it's still an image.
+fn scaled(side: Side, numerator: Side, denominator: Side) -> Int {
+  max((2 * side * numerator + denominator) / (2 * denominator), 1)
+}
+
+fn centered(source: Dimensions, crop: Dimensions, output: Dimensions) -> Plan {
+  left = (source.width - crop.width) / 2
+  top = (source.height - crop.height) / 2
+  Plan {
+    source,
+    across: Axis { start: left, length: crop.width, count: output.width },
+    down: Axis { start: top, length: crop.height, count: output.height },
+  }
+}

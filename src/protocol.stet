@@ -1,0 +1,96 @@
+// The words on the wire, which README.md describes.
+import ./geometry { Dimensions, Mode, Plan, Side, max_side }
+
+pub const max_line_size = 4096
+const max_label_size = 32
+const max_versions = 32
+
+// The server keeps one row of sums for each version, so this bounds a request's memory.
+const max_total_width = 100_000
+
+// A label can't hold a space or a line break, so it can't upset the framing of a reply.
+pub type Label = Text where 1 <= it.size <= max_label_size, it.bytes.all(is_label_byte)
+
+fn is_label_byte(byte: u8) -> Bool { byte is 'a'..='z' | 'A'..='Z' | '0'..='9' | '-' | '_' }
+
+pub data Version { label: Label, plan: Plan }
+pub data Request { source: Dimensions, versions: List<Version> }
+
+// Why a connection is being closed. The case's name is the code that the client is sent.
+pub type Refusal =
+  | bad_request
+  | bad_dimensions
+  | bad_label
+  | bad_mode
+  | duplicate_label
+  | too_many_sizes
+  | too_wide
+  | line_too_long
+  | timed_out
+  | busy
+  | shutting_down
+
+table explain(refusal: Refusal) -> Text {
+  :bad_request     => "expected shrink WxH LABEL=MODE:WxH ..."
+  :bad_dimensions  => "dimensions are WxH, each from 1 to {max_side}"
+  :bad_label       => "a label is 1 to {max_label_size} letters, digits, - or _"
+  :bad_mode        => "the mode is fit"
+  :duplicate_label => "each size needs a label of its own"
+  :too_many_sizes  => "ask for at most {max_versions} sizes"
+  :too_wide        => "the versions' widths may add up to at most {max_total_width}"
+  :line_too_long   => "a request is at most {max_line_size} bytes"
+  :timed_out       => "nothing arrived for too long"
+  :busy            => "the server is full, so try again later"
+  :shutting_down   => "the server is stopping, so try again later"
+}
+
+// Reads a line such as "shrink 4000x3000 list=fit:200x200 page=fit:800x800".
+pub fn parse_request(line: [u8]) -> Request {
+  words = (line.utf8() else fail Refusal.bad_request).words().list()
+  ["shrink", dimensions, _, ..] = words else fail Refusal.bad_request
+  source = parse_dimensions(dimensions)
+  sizes = words[2..]
+  if sizes.size > max_versions { fail Refusal.too_many_sizes }
+
+  var versions = List<Version>()
+  for size in sizes {
+    version = parse_version(size, source)
+    if versions.any(other => other.label == version.label) { fail Refusal.duplicate_label }
+    versions.push(version)
+  }
+
+  total_width = versions.sum(version => version.plan.output().width)
+  if total_width > max_total_width { fail Refusal.too_wide }
+  Request { source, versions }
+}
+
+fn parse_version(word: Str, source: Dimensions) -> Version {
+  (name, some(rest)) = word.cut('=') else fail Refusal.bad_request
+  (mode_name, some(box)) = rest.cut(':') else fail Refusal.bad_request
+  label = Label.of(name) else fail Refusal.bad_label
+  mode = Mode.from_name(mode_name) else fail Refusal.bad_mode
+  Version { label, plan: geometry.plan(source, mode, parse_dimensions(box)) }
+}
+
+fn parse_dimensions(text: Str) -> Dimensions {
+  (width, some(height)) = text.cut('x') else fail Refusal.bad_dimensions
+  Dimensions { width: parse_side(width), height: parse_side(height) }
+}
+
+fn parse_side(text: Str) -> Side {
+  number = text.parse_digits(10) else fail Refusal.bad_dimensions
+  Side.of(number) else fail Refusal.bad_dimensions
+}
+
+// The first reply, which promises each version's dimensions.
+pub fn promise_line(request: Request) -> Text {
+  var line = "ok"
+  for version in request.versions {
+    output = version.plan.output()
+    line.add(" {version.label}={output.width}x{output.height}")
+  }
+
+  line + "\n"
+}
+
+pub fn error_line(refusal: Refusal) -> Text { "error {refusal.name} {explain(refusal)}\n" }

@@ -1,0 +1,45 @@
+fn answer(line: [u8]) -> Text {
+  request = parse_request(line) catch refusal { return refusal.name }
+  promise_line(request)
+}
+
+test "the sizes are promised in the order that they were asked for" {
+  expect answer("shrink 400x300 b=fit:40x40 A-1_=fit:8x8") == "ok b=40x30 A-1_=8x6\n"
+}
+
+test "a request needs the command, the dimensions and a whole size" {
+  line = each("", "shrink", "shrink 4x4", "grow 4x4 a=fit:2x2", "shrink 4x4 a", "shrink 4x4 a=fit")
+  expect answer(line) == "bad_request"
+  expect answer([0xff, 0xfe]) == "bad_request"
+}
+
+test "a side is a plain number from 1 to a million" {
+  bad = each("4", "4x", "x4", "0x4", "4x0", "-4x4", "+4x4", "4x4x4", "1000001x4")
+  expect answer("shrink {bad} a=fit:2x2") == "bad_dimensions"
+  expect answer("shrink 4x4 a=fit:{bad}") == "bad_dimensions"
+  expect answer("shrink 4x18446744073709551617 a=fit:2x2") == "bad_dimensions"
+  expect answer("shrink 1000000x1000000 a=fit:1000000x1") == "ok a=1x1\n"
+}
+
+test "labels are short, plain and different" {
+  expect answer("shrink 4x4 {each("", "é", "a.b", "a".repeat(33))}=fit:2x2") == "bad_label"
+  expect answer("shrink 4x4 a=fit:2x2 b=fit:2x2 a=fit:1x1") == "duplicate_label"
+  expect answer("shrink 4x4 {"a".repeat(32)}=fit:2x2").starts_with("ok ")
+}
+
+expect answer("shrink 4x4 a=stretch:2x2") == "bad_mode"
+
+test "a request may have 32 sizes" {
+  sizes = List.filled_by(33, i => "v{i}=fit:2x2")
+  expect answer("shrink 4x4 {sizes[..32].join(" ")}").starts_with("ok ")
+  expect answer("shrink 4x4 {sizes.join(" ")}") == "too_many_sizes"
+}
+
+test "the versions may be 100,000 pixels wide in all" {
+  expect answer("shrink 200000x1 a=fit:99999x1 b=fit:1x1") == "ok a=99999x1 b=1x1\n"
+  expect answer("shrink 200000x1 a=fit:99999x1 b=fit:2x1") == "too_wide"
+}
+
+test "any line gets a one-line answer" (size: Text) {
+  expect answer("shrink 40x30 {size}").lines().size == 1
+}
