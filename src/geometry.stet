@@ -7,7 +7,7 @@ pub type Position = Int where 0 <= it <= max_side
 
 pub data Dimensions { width: Side, height: Side }
 
-pub type Mode = fit
+pub type Mode = fit | fill
 
 // One direction of a version: the `length` source pixels from `start` on become `count` pixels.
 pub data Axis { start: Position, length: Side, count: Side } where count <= length
@@ -20,12 +20,21 @@ pub fn Plan.output(self) -> Dimensions { Dimensions { width: @across.count, heig
 pub fn plan(source: Dimensions, mode: Mode, box: Dimensions) -> Plan {
   match mode {
     :fit => centered(source, source, shrunk_to_fit(source, box))
+    :fill => {
+      // Nothing is enlarged, so a box that the image doesn't cover only gives its shape.
+      output = shrunk_to_fit(box, source)
+      centered(source, largest_of_shape(box, source), output)
+    }
   }
 }
 
-// Returns the largest dimensions in the shape of `shape` that exceed neither it nor `bounds`.
 fn shrunk_to_fit(shape: Dimensions, bounds: Dimensions) -> Dimensions {
   if shape.width <= bounds.width and shape.height <= bounds.height { return shape }
+  largest_of_shape(shape, bounds)
+}
+
+// Scales `shape` up or down until it just touches `bounds`.
+fn largest_of_shape(shape: Dimensions, bounds: Dimensions) -> Dimensions {
   if shape.width * bounds.height >= shape.height * bounds.width {
     Dimensions { width: bounds.width, height: scaled(shape.height, bounds.width, shape.width) }
   } else {

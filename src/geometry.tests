@@ -15,3 +15,25 @@ test "a fit rounds to the nearest pixel, with a half going up, but never to none
 test "an image that already fits isn't enlarged" {
   expect plan(sized(30, 20), :fit, sized(200, 200)).output() == sized(30, 20)
 }
+
+test "a fill has the box's dimensions, and shows the middle" {
+  wide = plan(sized(4000, 3000), :fill, sized(64, 64))
+  expect wide.across == Axis { start: 500, length: 3000, count: 64 }
+  expect wide.down == Axis { start: 0, length: 3000, count: 64 }
+
+  tall = plan(sized(100, 1000), :fill, sized(50, 20))
+  expect tall.across == Axis { start: 0, length: 100, count: 50 }
+  expect tall.down == Axis { start: 480, length: 40, count: 20 }
+}
+
+test "when the margins can't be equal, the right or the bottom loses the odd pixel" {
+  expect plan(sized(5, 2), :fill, sized(1, 1)).across == Axis { start: 1, length: 2, count: 1 }
+  expect plan(sized(2, 5), :fill, sized(1, 1)).down == Axis { start: 1, length: 2, count: 1 }
+}
+
+test "an image that doesn't cover the box is only cropped to its shape" {
+  small = plan(sized(300, 40), :fill, sized(200, 100))
+  expect small.across == Axis { start: 110, length: 80, count: 80 }
+  expect small.down == Axis { start: 0, length: 40, count: 40 }
+  expect plan(sized(1, 1), :fill, sized(max_side, 1)).output() == sized(1, 1)
+}

@@ -34,7 +34,7 @@ table explain(refusal: Refusal) -> Text {
   :bad_request     => "expected shrink WxH LABEL=MODE:WxH ..."
   :bad_dimensions  => "dimensions are WxH, each from 1 to {max_side}"
   :bad_label       => "a label is 1 to {max_label_size} letters, digits, - or _"
-  :bad_mode        => "the mode is fit"
+  :bad_mode        => "the mode is fit or fill"
   :duplicate_label => "each size needs a label of its own"
   :too_many_sizes  => "ask for at most {max_versions} sizes"
   :too_wide        => "the versions' widths may add up to at most {max_total_width}"
@@ -44,7 +44,7 @@ table explain(refusal: Refusal) -> Text {
   :shutting_down   => "the server is stopping, so try again later"
 }
 
-// Reads a line such as "shrink 4000x3000 list=fit:200x200 page=fit:800x800".
+// Reads a line such as "shrink 4000x3000 list=fit:200x200 tile=fill:64x64".
 pub fn parse_request(line: [u8]) -> Request {
   words = (line.utf8() else fail Refusal.bad_request).words().list()
   ["shrink", dimensions, _, ..] = words else fail Refusal.bad_request

@@ -4,7 +4,7 @@ fn answer(line: [u8]) -> Text {
 }
 
 test "the sizes are promised in the order that they were asked for" {
-  expect answer("shrink 400x300 b=fit:40x40 A-1_=fit:8x8") == "ok b=40x30 A-1_=8x6\n"
+  expect answer("shrink 400x300 b=fit:40x40 A-1_=fill:8x8") == "ok b=40x30 A-1_=8x8\n"
 }
 
 test "a request needs the command, the dimensions and a whole size" {
