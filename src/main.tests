@@ -1,5 +1,6 @@
 // These tests run the real main on a simulated network and clock.
-import server/scenarios { checkpoint, send_sigterm, wait, write_bytes }
+import tasks
+import server/scenarios { checkpoint, close, send_sigterm, wait, write_bytes }
 
 fn with_server(scenario: fn()) {
   scenarios.run(main, settings: ["--listen", "127.0.0.1:8090"], scenario)
@@ -11,6 +12,81 @@ fn send(connection: Str, bytes: [u8]) -> List<u8> { write_bytes(connection, byte
 test "the dimensions are promised at the start" with scenarios {
   with_server(() => {
     expect send("a", "shrink 400x300 list=fit:40x40 icon=fit:8x8\r\n") == "ok list=40x30 icon=8x6\n"
+  })
+}
+
+fn grays(levels: [u8]) -> List<u8> { levels.flat_map(gray => [gray, gray, gray, 255]) }
+
+fn frame(line: Str, levels: [u8]) -> List<u8> { concat([line, "\n", grays(levels)]) }
+
+test "rows come back labeled and interleaved while the rest is still to be sent" with scenarios {
+  with_server(() => {
+    expect send("a", "shrink 2x4 half=fit:2x2 tile=fill:1x1\n") == "ok half=1x2 tile=1x1\n"
+    expect send("a", grays([0, 10])) == ""
+    expect send("a", grays([20, 30])) == frame("row half 0 4", [15])
+    expect send("a", grays([40, 50])) == frame("row tile 0 4", [35])
+    expect send("a", grays([60, 70])) == concat([frame("row half 1 4", [55]), "done\n"])
+  })
+}
+
+test "an image isn't done until the rows that are cropped away have arrived" with scenarios {
+  with_server(() => {
+    expect send("a", "shrink 1x3 v=fill:1x1\n") == "ok v=1x1\n"
+    expect send("a", grays([1, 2])) == frame("row v 0 4", [2])
+    expect send("a", grays([3])) == "done\n"
+  })
+}
+
+test "two images can be sent without waiting, however the bytes are split" with scenarios {
+  // A pixel of 10 is also a line break.
+  sent = concat(["shrink 2x1 a=fit:1x1\n", grays([10, 20]), "shrink 1x1 b=fit:1x1\n", grays([10])])
+  expected =
+    concat([frame("ok a=1x1\nrow a 0 4", [15]), frame("done\nok b=1x1\nrow b 0 4", [10]), "done\n"])
+  with_server(() => {
+    for cut in 0..=sent.size {
+      expect send("a", sent[..cut]) + send("a", sent[cut..]) == expected
+    }
+  })
+}
+
+test "clients that send at the same time each get their own image" with scenarios {
+  with_server(() => {
+    replies = simulate(only: [], () => tasks.map_index(3, i => {
+      first = send("client-{i}", concat(["shrink 1x2 v=fit:1x1\n", grays([u8(10 * i)])]))
+      first + send("client-{i}", grays([u8(10 * i + 2)]))
+    }))
+
+    for i, reply in replies {
+      expect reply == concat([frame("ok v=1x1\nrow v 0 4", [u8(10 * i + 1)]), "done\n"])
+    }
+  })
+}
+
+test "an image that's abandoned leaves nothing behind" with scenarios {
+  with_server(() => {
+    expect send("a", concat(["shrink 1x2 v=fit:1x1\n", grays([200])])) == "ok v=1x1\n"
+    close("a")
+    reply = send("a", concat(["shrink 1x2 v=fit:1x1\n", grays([2, 4])]))
+    expect reply == concat([frame("ok v=1x1\nrow v 0 4", [3]), "done\n"])
+  })
+}
+
+test "a client that stalls in a row is told so, and isn't told that it's done" with scenarios {
+  with_server(() => {
+    expect send("a", "shrink 1x1 v=fit:1x1\nRGB") == "ok v=1x1\n"
+    wait(60s)
+    expect send("a", "") == "error timed_out nothing arrived for too long\n"
+  })
+}
+
+test "a shutdown cuts off an unfinished image, which isn't called done" with scenarios {
+  with_server(() => {
+    expect send("a", "shrink 1x1 v=fit:1x1\nRGB") == "ok v=1x1\n"
+    since = checkpoint()
+    send_sigterm()
+    expect since.exit_codes() == [0]
+    expect checkpoint().at - since.at <= 4000
+    expect send("a", "") == "error shutting_down the server is stopping, so try again later\n"
   })
 }
 

@@ -1,5 +1,6 @@
 // The words on the wire, which README.md describes.
 import ./geometry { Dimensions, Mode, Plan, Side, max_side }
+import ./shrinker { Row }
 
 pub const max_line_size = 4096
 const max_label_size = 32
@@ -26,6 +27,7 @@ pub type Refusal =
   | too_many_sizes
   | too_wide
   | line_too_long
+  | truncated
   | timed_out
   | busy
   | shutting_down
@@ -39,6 +41,7 @@ table explain(refusal: Refusal) -> Text {
   :too_many_sizes  => "ask for at most {max_versions} sizes"
   :too_wide        => "the versions' widths may add up to at most {max_total_width}"
   :line_too_long   => "a request is at most {max_line_size} bytes"
+  :truncated       => "the image ended before its last row"
   :timed_out       => "nothing arrived for too long"
   :busy            => "the server is full, so try again later"
   :shutting_down   => "the server is stopping, so try again later"
@@ -92,5 +95,11 @@ pub fn promise_line(request: Request) -> Text {
 
   line + "\n"
 }
+
+pub fn row_frame(label: Label, row: Row) -> List<u8> {
+  concat(["row {label} {row.index} {row.bytes.size}\n", row.bytes])
+}
+
+pub const done_line = "done\n"
 
 pub fn error_line(refusal: Refusal) -> Text { "error {refusal.name} {explain(refusal)}\n" }

@@ -2,11 +2,18 @@
 import net
 import tasks
 import server/listener
-import ./protocol { Refusal }
+import ./pixel { pixel_size }
+import ./protocol { Refusal, Request }
+import ./shrinker { Shrinker }
+
+// The largest request holds a source row of 4 MB, 6.4 MB of sums, and a finished row on its way
+// out.
+const max_request_memory = 16 << 20
 
 pub const options: listener.Options = listener.Options {
   shutdown_timeout: 4s,
-  limits: tasks.Limits { cpu: :per_slice(10s), memory: 1 << 20 },
+  limits: tasks.Limits { cpu: :per_slice(10s), memory: 2 * max_request_memory },
+  memory_per_connection: max_request_memory,
   files_per_connection: 0,
 }
 
@@ -16,11 +23,36 @@ pub fn handle_connection(edit connection: listener.Connection) {
     line = connection.read_line(protocol.max_line_size)
 
     // A refusal closes the connection, since the bytes that follow may be pixels.
-    request = protocol.parse_request(line) catch refusal {
+    shrink_image(edit connection, protocol.parse_request(line)) catch Refusal(refusal) {
       return connection.send(protocol.error_line(refusal))
     }
+  }
+}
 
-    connection.send(protocol.promise_line(request))
+fn shrink_image(edit connection: listener.Connection, request: Request) {
+  connection.send(protocol.promise_line(request))
+
+  var shrinkers = request.versions.map(version => Shrinker(version.plan)), row = List<u8>()
+  for _ in 0..request.source.height {
+    read_row(edit connection, edit row, request.source.width * pixel_size)
+    for at, version in request.versions {
+      finished = shrinkers[at].add_row(row) else continue
+      connection.send(protocol.row_frame(version.label, finished))
+    }
+  }
+
+  connection.send(protocol.done_line)
+}
+
+// This reads in pieces, because a large `read_exact` that's cut short leaves no way to reply.
+fn read_row(edit connection: listener.Connection, edit row: List<u8>, size: Size) {
+  row.clear()
+  row.reserve(size)
+  while row.size < size {
+    // A read only sends what's held back if it has to wait, and a fast client never makes it wait.
+    if connection.buffered_size() == 0 { connection.flush() }
+    piece = connection.read_some(size - row.size) catch :closed { fail Refusal.truncated }
+    row.extend(piece)
   }
 }
 
