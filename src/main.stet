@@ -3,8 +3,10 @@
 // Crops and shrinks raw images to several sizes at once, row by row. README.md has the protocol.
 
 import cli
+import cores
 import net
 import tasks
+import server/config
 import server/listener
 import ./talk
 
@@ -15,13 +17,17 @@ data Options is cli.Cli {
 // The exit code is 2 for a bad option, and 1 for any other failure.
 fn main() {
   Options { listen: address } = cli.read<Options>("thumbnails")
-  has_listened = listener.serve(
-    address.host,
-    address.port,
-    talk.options,
-    port => Console.line("listening on {address.line_with_port(port)}"),
-    connection => talk.handle_connection(edit connection),
-    talk.send_goodbye,
-  )
-  if not has_listened { tasks.quit(1) }
+
+  // Connections share nothing, so every core can serve its own.
+  cores.each(config.core_count(address.port, at_most: cores.count()), _ => {
+    has_listened = listener.serve(
+      address.host,
+      address.port,
+      talk.options,
+      port => Console.line("listening on {address.line_with_port(port)}"),
+      connection => talk.handle_connection(edit connection),
+      talk.send_goodbye,
+    )
+    if not has_listened { tasks.quit(1) }
+  })
 }

@@ -36,6 +36,8 @@ fn shrink_image(edit connection: listener.Connection, request: Request) {
   for _ in 0..request.source.height {
     read_row(edit connection, edit row, request.source.width * pixel_size)
     for at, version in request.versions {
+      // The widest row takes long enough, in many sizes, to hold up other clients.
+      if not tasks.yield_now() { fail listener.EndReason.draining }
       finished = shrinkers[at].add_row(row) else continue
       connection.send(protocol.row_frame(version.label, finished))
     }
