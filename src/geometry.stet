@@ -18,6 +18,24 @@ pub data Plan { source: Dimensions, across: Axis, down: Axis }
 pub fn Plan.output(self) -> Dimensions { Dimensions { width: @across.count, height: @down.count } }
 
 pub fn plan(source: Dimensions, mode: Mode, box: Dimensions) -> Plan {
+  claim never panics
+  claim result.source == source
+  claim is_within(result.output(), box) and is_within(result.output(), source)
+  claim is_centered(result.across, source.width) and is_centered(result.down, source.height)
+  claim if mode is :fit {
+    crop_of(result) == source
+      and if is_within(source, box) {
+        result.output() == source
+      } else {
+        is_scaled_to_touch(result.output(), source, box)
+      }
+  }
+
+  claim if mode is :fill {
+    is_scaled_to_touch(crop_of(result), box, source)
+      and result.output() == if is_within(box, source) { box } else { crop_of(result) }
+  }
+
   match mode {
     :fit => centered(source, source, shrunk_to_fit(source, box))
     :fill => {
@@ -55,4 +73,32 @@ fn centered(source: Dimensions, crop: Dimensions, output: Dimensions) -> Plan {
     across: Axis { start: left, length: crop.width, count: output.width },
     down: Axis { start: top, length: crop.height, count: output.height },
   }
+}
+
+spec fn crop_of(plan: Plan) -> Dimensions {
+  Dimensions { width: plan.across.length, height: plan.down.length }
+}
+
+spec fn is_within(inner: Dimensions, outer: Dimensions) -> Bool {
+  inner.width <= outer.width and inner.height <= outer.height
+}
+
+spec fn is_centered(axis: Axis, side: Int) -> Bool {
+  after = side - axis.start - axis.length
+  after == axis.start or after == axis.start + 1
+}
+
+// One side of `actual` is that of `bounds`, and the other is in proportion to `shape`.
+spec fn is_scaled_to_touch(actual: Dimensions, shape: Dimensions, bounds: Dimensions) -> Bool {
+  has_its_width = actual.width == bounds.width
+    and is_nearest_side(actual.height, shape.height * bounds.width, shape.width)
+  has_its_height = actual.height == bounds.height
+    and is_nearest_side(actual.width, shape.width * bounds.height, shape.height)
+  has_its_width or has_its_height
+}
+
+// `side` is within half a pixel of the fraction, or is 1 where the fraction is less than that.
+spec fn is_nearest_side(side: Int, numerator: Int, denominator: Int) -> Bool {
+  error = side * denominator - numerator
+  -denominator <= 2 * error <= denominator or (side == 1 and numerator < denominator)
 }
