@@ -11,10 +11,25 @@ pub type Shrinker {
   pub readonly rows_given: Position = 0,
   sums: List<Sums>,  // what has arrived of the area under each pixel of the next output row
 }
+  // One row of sums is all that's kept, however tall the image is.
+  claim @sums.size == @plan.across.count
+  // Exactly those rows have been given whose whole area has arrived.
+  claim @rows_given * @plan.down.length <= reach(@plan.down, @rows_taken)
+  claim reach(@plan.down, @rows_taken) < (@rows_given + 1) * @plan.down.length
+  // By the end of the source, that's every row that was promised.
+  claim @rows_given <= @plan.output().height
+  claim if @rows_taken == @plan.source.height { @rows_given == @plan.output().height }
+
+// How many units of the crop the first `pixels` source pixels cover.
+spec fn reach(axis: Axis, pixels: Int) -> Int {
+  min(max(pixels - axis.start, 0), axis.length) * axis.count
+}
 
 pub data Row { index: Position, bytes: List<u8> }
 
 pub fn Shrinker.new(plan: Plan) -> Shrinker {
+  claim result.plan == plan and result.rows_taken == 0 and result.rows_given == 0
+
   Shrinker { plan, sums: List.filled(plan.across.count, Sums {}) }
 }
 
@@ -22,6 +37,11 @@ pub fn Shrinker.new(plan: Plan) -> Shrinker {
 // finish two, because nothing is enlarged.
 pub fn Shrinker.add_row(edit self, row: [u8]) -> Row? {
   require row.size == @plan.source.width * pixel_size, @rows_taken < @plan.source.height
+  claim @plan == old @plan and @rows_taken == old @rows_taken + 1
+  claim @rows_given == old @rows_given + if result is none { 0 } else { 1 }
+  claim if result is some(finished) {
+    finished.index == old @rows_given and finished.bytes.size == 4 * @plan.output().width
+  }
 
   down = @plan.down
   y = @rows_taken - down.start
