@@ -1,4 +1,5 @@
 // Averages pixels, with each one's color counting for as much as it's opaque.
+import ./ideal { Color, Quantity, rounded }
 
 // The color isn't premultiplied. Where alpha is 0, it's the pixel's hidden color.
 pub data Pixel { red: u8, green: u8, blue: u8, alpha: u8 }
@@ -12,10 +13,18 @@ pub fn pixel_at(row: [u8], column: Size) -> Pixel {
 
 pub fn Pixel.bytes(self) -> [u8; 4] { [@red, @green, @blue, @alpha] }
 
+pub spec fn Pixel.color(self, color: Color) -> Int {
+  match color {
+    :red => @red
+    :green => @green
+    :blue => @blue
+  }
+}
+
 // Exact totals over some area. The largest, for a white image of the largest dimensions, is
 // 255 * 255 * 10^12, which is under a hundredth of what an Int holds.
-pub data Sums {
-  area: Int = 0,
+pub type Sums {
+  pub readonly area: Int = 0,
   alpha: Int = 0,
 
   // Each color times its alpha, so that a hidden color adds nothing.
@@ -27,6 +36,26 @@ pub data Sums {
   plain_red: Int = 0,
   plain_green: Int = 0,
   plain_blue: Int = 0,
+}
+  claim 0 <= @alpha <= 255 * @area
+  claim 0 <= @red <= 255 * @alpha and 0 <= @green <= 255 * @alpha and 0 <= @blue <= 255 * @alpha
+  claim 0 <= @plain_red <= 255 * @area
+    and 0 <= @plain_green <= 255 * @area
+    and 0 <= @plain_blue <= 255 * @area
+
+pub fn Sums.new() -> Sums { Sums {} }
+
+pub spec fn Sums.get(self, quantity: Quantity) -> Int {
+  match quantity {
+    :area => @area
+    :alpha => @alpha
+    :weighted(:red) => @red
+    :weighted(:green) => @green
+    :weighted(:blue) => @blue
+    :plain(:red) => @plain_red
+    :plain(:green) => @plain_green
+    :plain(:blue) => @plain_blue
+  }
 }
 
 pub fn Sums.of(pixel: Pixel) -> Sums {
@@ -43,7 +72,11 @@ pub fn Sums.of(pixel: Pixel) -> Sums {
   }
 }
 
-pub inline fn Sums.add(edit self, other: Sums, weight: Int) {
+pub inline fn Sums.add(edit self, other: Sums, weight: Size) {
+  claim every quantity: Quantity {
+    @get(quantity) == (old self).get(quantity) + weight * other.get(quantity)
+  }
+
   @area += other.area * weight
   @alpha += other.alpha * weight
   @red += other.red * weight
@@ -55,6 +88,17 @@ pub inline fn Sums.add(edit self, other: Sums, weight: Int) {
 }
 
 pub fn Sums.average(self) -> Pixel {
+  proved require @area > 0
+  claim Int(result.alpha) == rounded(@alpha, @area)
+  claim every color: Color {
+    result.color(color)
+      == if @alpha != 0 {
+        rounded(@get(:weighted(color)), @alpha)
+      } else {
+        rounded(@get(:plain(color)), @area)
+      }
+  }
+
   // There's nothing visible to bleed into here, and a solid color has to stay the same even if
   // it's fully transparent.
   if @alpha == 0 {

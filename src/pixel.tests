@@ -1,7 +1,7 @@
 fn rgba(red: u8, green: u8, blue: u8, alpha: u8) -> Pixel { Pixel { red, green, blue, alpha } }
 
 fn mix(parts: [(Pixel, Int)]) -> Pixel {
-  var sums = Sums {}
+  var sums = Sums()
   for (pixel, weight) in parts { sums.add(Sums.of(pixel), weight) }
   sums.average()
 }

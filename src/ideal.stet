@@ -1,0 +1,84 @@
+// Defines what each pixel of a version should be. Only claims use this, and it shares no function
+// with the code that it judges.
+import ./geometry { Axis, Plan }
+
+// Where each color is among a pixel's four bytes.
+pub table Color | offset: Int {
+  red           | 0
+  green         | 1
+  blue          | 2
+}
+
+pub spec fn color_at(row: [u8], column: Int, color: Color) -> Int {
+  row.get(4 * column + color.offset) else 0
+}
+
+pub spec fn alpha_at(row: [u8], column: Int) -> Int { row.get(4 * column + 3) else 0 }
+
+// What is added up over the area under an output pixel.
+pub type Quantity = area | alpha | weighted(Color) | plain(Color)
+
+pub spec fn amount(row: [u8], column: Int, quantity: Quantity) -> Int {
+  match quantity {
+    :area => 1
+    :alpha => alpha_at(row, column)
+    :weighted(color) => color_at(row, column, color) * alpha_at(row, column)
+    :plain(color) => color_at(row, column, color)
+  }
+}
+
+// How much of a source pixel lies under an output pixel, along one axis. A source pixel is `count`
+// units long, and an output pixel is `length` units long.
+pub spec fn overlap(axis: Axis, output: Int, source: Int) -> Int {
+  from = max((source - axis.start) * axis.count, output * axis.length)
+  to = min((source - axis.start + 1) * axis.count, (output + 1) * axis.length)
+  max(to - from, 0)
+}
+
+// What a row's first `columns` pixels give to output column `x`.
+pub spec fn row_total(row: [u8], columns: Int, across: Axis, x: Int, quantity: Quantity) -> Int {
+  if columns <= 0 { return 0 }
+  row_total(row, columns - 1, across, x, quantity)
+    + overlap(across, x, columns - 1) * amount(row, columns - 1, quantity)
+}
+
+// What the source's first rows give to the output pixel at `x` and `y`.
+pub spec fn total(rows: [List<u8>], plan: Plan, x: Int, y: Int, quantity: Quantity) -> Int {
+  row = rows.last() else return 0
+  total(rows[..rows.size - 1], plan, x, y, quantity)
+    + overlap(plan.down, y, rows.size - 1) * row_total(
+      row, plan.source.width, plan.across, x, quantity,
+    )
+}
+
+// The nearest whole number, with a half going up.
+pub spec fn rounded(numerator: Int, denominator: Int) -> Int {
+  if denominator <= 0 { return 0 }
+  (2 * numerator + denominator) / (2 * denominator)
+}
+
+pub spec fn ideal_alpha(rows: [List<u8>], plan: Plan, x: Int, y: Int) -> Int {
+  rounded(total(rows, plan, x, y, :alpha), total(rows, plan, x, y, :area))
+}
+
+pub spec fn ideal_color(rows: [List<u8>], plan: Plan, x: Int, y: Int, color: Color) -> Int {
+  alpha = total(rows, plan, x, y, :alpha)
+  if alpha != 0 {
+    return rounded(total(rows, plan, x, y, :weighted(color)), alpha)
+  }
+
+  rounded(total(rows, plan, x, y, :plain(color)), total(rows, plan, x, y, :area))
+}
+
+// Every pixel of `output` is the average of the area under it, and all of that area is in `rows`.
+pub spec fn is_ideal_row(output: [u8], rows: [List<u8>], plan: Plan, y: Int) -> Bool {
+  every x in 0..plan.across.count { is_ideal_pixel(output, rows, plan, x, y) }
+}
+
+pub spec fn is_ideal_pixel(output: [u8], rows: [List<u8>], plan: Plan, x: Int, y: Int) -> Bool {
+  total(rows, plan, x, y, :area) == plan.across.length * plan.down.length
+    and alpha_at(output, x) == ideal_alpha(rows, plan, x, y)
+    and every color: Color {
+      color_at(output, x, color) == ideal_color(rows, plan, x, y, color)
+    }
+}
