@@ -1,5 +1,7 @@
 // Defines what each pixel of a version should be. Only claims use this, and it shares no function
 // with the code that it judges.
+part proofs/ideal
+
 import ./geometry { Axis, Plan }
 
 // Where each color is among a pixel's four bytes.
@@ -81,4 +83,76 @@ pub spec fn is_ideal_pixel(output: [u8], rows: [List<u8>], plan: Plan, x: Int, y
     and every color: Color {
       color_at(output, x, color) == ideal_color(rows, plan, x, y, color)
     }
+}
+
+// The two promises about color follow from that definition.
+
+pub spec fn is_solid(rows: [List<u8>], width: Int, sample: [u8]) -> Bool {
+  every row in rows {
+    every column in 0..width { is_same_pixel(row, column, sample, 0) }
+  }
+}
+
+pub spec fn is_same_pixel(a: [u8], a_column: Int, b: [u8], b_column: Int) -> Bool {
+  alpha_at(a, a_column) == alpha_at(b, b_column)
+    and every color: Color { color_at(a, a_column, color) == color_at(b, b_column, color) }
+}
+
+// If every source pixel is `sample`, so is every output pixel, even if it's fully transparent.
+pub proof fn a_solid_color_stays(
+  output: [u8],
+  rows: [List<u8>],
+  plan: Plan,
+  x: Int,
+  y: Int,
+  sample: [u8],
+) {
+  require is_ideal_pixel(output, rows, plan, x, y), is_solid(rows, plan.source.width, sample)
+  claim is_same_pixel(output, x, sample, 0)
+
+  area = total(rows, plan, x, y, :area)
+  alpha = alpha_at(sample, 0)
+  solid_total(rows, plan, x, y, sample, :alpha)
+  rounding_is_exact(alpha, area)
+  prove every color: Color {
+    ideal_color(rows, plan, x, y, color) == color_at(sample, 0, color)
+  } by {
+    solid_total(rows, plan, x, y, sample, :weighted(color))
+    solid_total(rows, plan, x, y, sample, :plain(color))
+    rounding_is_exact(color_at(sample, 0, color), area)
+    rounding_is_exact(color_at(sample, 0, color), alpha * area)
+  }
+}
+
+// The pixels are the same, or both are fully transparent.
+pub spec fn looks_same(a: [u8], b: [u8], column: Int) -> Bool {
+  is_same_pixel(a, column, b, column) or (alpha_at(a, column) == 0 and alpha_at(b, column) == 0)
+}
+
+pub spec fn differ_only_in_hidden_colors(a: [List<u8>], b: [List<u8>], width: Int) -> Bool {
+  a.size == b.size and every y in 0..a.size {
+    every column in 0..width { looks_same(a[y], b[y], column) }
+  }
+}
+
+// Whatever the hidden colors are changed to, every visible output pixel stays the same.
+pub proof fn hidden_colors_never_show(
+  a_output: [u8],
+  a: [List<u8>],
+  b_output: [u8],
+  b: [List<u8>],
+  plan: Plan,
+  x: Int,
+  y: Int,
+) {
+  require is_ideal_pixel(a_output, a, plan, x, y), is_ideal_pixel(b_output, b, plan, x, y)
+  require differ_only_in_hidden_colors(a, b, plan.source.width)
+  claim looks_same(a_output, b_output, x)
+
+  visible_total(a, b, plan, x, y, :alpha)
+  prove every color: Color {
+    total(a, plan, x, y, :weighted(color)) == total(b, plan, x, y, :weighted(color))
+  } by {
+    visible_total(a, b, plan, x, y, :weighted(color))
+  }
 }
