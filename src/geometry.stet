@@ -10,7 +10,8 @@ pub data Dimensions { width: Side, height: Side }
 pub type Mode = fit | fill
 
 // One direction of a version: the `length` source pixels from `start` on become `count` pixels.
-pub data Axis { start: Position, length: Side, count: Side } where count <= length
+pub data Axis { start: Position, length: Side, count: Side }
+  where count <= length, start + length <= max_side
 
 pub data Plan { source: Dimensions, across: Axis, down: Axis }
   where across.start + across.length <= source.width, down.start + down.length <= source.height

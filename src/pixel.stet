@@ -1,4 +1,5 @@
 // Averages pixels, with each one's color counting for as much as it's opaque.
+import ./geometry { max_side }
 import ./ideal { Color, Quantity, rounded }
 
 // The color isn't premultiplied. Where alpha is 0, it's the pixel's hidden color.
@@ -7,6 +8,8 @@ pub data Pixel { red: u8, green: u8, blue: u8, alpha: u8 }
 pub const pixel_size = 4
 
 pub fn pixel_at(row: [u8], column: Size) -> Pixel {
+  proved require (column + 1) * pixel_size <= row.size
+
   at = column * pixel_size
   Pixel { red: row[at], green: row[at + 1], blue: row[at + 2], alpha: row[at + 3] }
 }
@@ -21,8 +24,10 @@ pub spec fn Pixel.color(self, color: Color) -> Int {
   }
 }
 
-// Exact totals over some area. The largest, for a white image of the largest dimensions, is
-// 255 * 255 * 10^12, which is under a hundredth of what an Int holds.
+// 255 * 255 times this is under a hundredth of what an Int holds.
+const max_area = max_side * max_side
+
+// Exact totals over some area.
 pub type Sums {
   pub readonly area: Int = 0,
   alpha: Int = 0,
@@ -73,6 +78,9 @@ pub fn Sums.of(pixel: Pixel) -> Sums {
 }
 
 pub inline fn Sums.add(edit self, other: Sums, weight: Size) {
+  proved require @area + other.area * weight <= max_area
+  claim never panics
+  claim @area == old @area + other.area * weight
   claim every quantity: Quantity {
     @get(quantity) == (old self).get(quantity) + weight * other.get(quantity)
   }
@@ -88,7 +96,8 @@ pub inline fn Sums.add(edit self, other: Sums, weight: Size) {
 }
 
 pub fn Sums.average(self) -> Pixel {
-  proved require @area > 0
+  proved require 0 < @area <= max_area
+  claim never panics
   claim Int(result.alpha) == rounded(@alpha, @area)
   claim every color: Color {
     result.color(color)

@@ -53,6 +53,7 @@ pub fn Shrinker.new(plan: Plan) -> Shrinker {
 // finish two, because nothing is enlarged.
 pub fn Shrinker.add_row(edit self, row: [u8]) -> Row? {
   require row.size == @plan.source.width * pixel_size, @rows_taken < @plan.source.height
+  claim never panics
   claim @plan == old @plan and @rows_taken == old @rows_taken + 1
   claim @rows_given == old @rows_given + if result is none { 0 } else { 1 }
   claim if result is some(finished) {
@@ -95,6 +96,8 @@ pub fn Shrinker.add_row(edit self, row: [u8]) -> Row? {
       invariant every later in x..before.size { @sums[later] == before[later] }
 
       prove holds_totals(sums, earlier, plan, x, y)
+      proof total_area(earlier, plan, x, y)
+      prove sums.area <= plan.across.length * down.length
       sums.add(strip(row, plan, x), down.count)
       prove holds_totals(sums, @seen, plan, x, y)
     }
@@ -114,6 +117,8 @@ pub fn Shrinker.add_row(edit self, row: [u8]) -> Row? {
     invariant every later in x..before.size { @sums[later] == before[later] }
 
     prove holds_totals(sums, earlier, plan, x, y)
+    proof total_area(earlier, plan, x, y)
+    prove sums.area <= plan.across.length * down.length
     under = strip(row, plan, x)
     sums.add(under, remaining)
     prove holds_totals(sums, @seen, plan, x, y)
@@ -156,6 +161,7 @@ spec fn are_edges(edges: Edges, axis: Axis, output: Int) -> Bool {
 
 fn edges_of(axis: Axis, output: Position) -> Edges {
   proved require output < axis.count
+  claim never panics
   claim are_edges(result, axis, output)
   claim result.last + min(result.last_share, 1) <= axis.start + axis.length
 
@@ -171,7 +177,9 @@ fn edges_of(axis: Axis, output: Position) -> Edges {
 
 // Adds up the part of a source row that lies under output column `x`.
 fn strip(row: [u8], plan: Plan, x: Position) -> Sums {
-  proved require x < plan.across.count
+  proved require x < plan.across.count, row.size == plan.source.width * pixel_size
+  claim never panics
+  claim result.area == plan.across.length
   claim every quantity: Quantity {
     result.get(quantity) == row_total(row, plan.source.width, plan.across, x, quantity)
   }
@@ -196,10 +204,14 @@ fn strip(row: [u8], plan: Plan, x: Position) -> Sums {
 }
 
 fn whole_pixels(row: [u8], from: Position, to: Position) -> Sums {
+  proved require to * pixel_size <= row.size
+  claim never panics
+  claim result.area == max(to - from, 0)
   claim every quantity: Quantity { result.get(quantity) == run_total(row, from, to, quantity) }
 
   var sums = Sums()
   for column in from..to {
+    invariant sums.area == column - from
     invariant every quantity: Quantity {
       sums.get(quantity) == run_total(row, from, column, quantity)
     }
