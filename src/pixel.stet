@@ -1,6 +1,6 @@
 // Averages pixels, with each one's color counting for as much as it's opaque.
 import ./geometry { max_side }
-import ./ideal { Color, Quantity, rounded }
+import ./ideal { Color, Quantity, color_at, rounded }
 
 // The color isn't premultiplied. Where alpha is 0, it's the pixel's hidden color.
 pub data Pixel { red: u8, green: u8, blue: u8, alpha: u8 }
@@ -14,7 +14,14 @@ pub fn pixel_at(row: [u8], column: Size) -> Pixel {
   Pixel { red: row[at], green: row[at + 1], blue: row[at + 2], alpha: row[at + 3] }
 }
 
-pub fn Pixel.bytes(self) -> [u8; 4] { [@red, @green, @blue, @alpha] }
+pub fn Pixel.append_to(self, edit row: List<u8>) {
+  claim row == old row + [@red, @green, @blue, @alpha]
+  claim if (old row).size % 4 == 0 {
+    every color: Color { color_at(row, (old row).size / 4, color) == @color(color) }
+  }
+
+  row.extend([@red, @green, @blue, @alpha])
+}
 
 pub spec fn Pixel.color(self, color: Color) -> Int {
   match color {

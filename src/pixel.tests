@@ -29,5 +29,7 @@ test "one color stays the same over the largest area" {
 
 test "a pixel's bytes are red, green, blue and alpha" {
   expect pixel_at([0, 0, 0, 0, 1, 2, 3, 4], 1) == rgba(1, 2, 3, 4)
-  expect rgba(1, 2, 3, 4).bytes() == [1, 2, 3, 4]
+  var row = List<u8>()
+  rgba(1, 2, 3, 4).append_to(edit row)
+  expect row == [1, 2, 3, 4]
 }

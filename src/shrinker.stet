@@ -1,28 +1,24 @@
-// Makes one version of an image from its rows, and keeps none of them.
-//
-// Along an axis, a source pixel is `count` units long and an output pixel is `length` units long.
-// Every edge then falls on a whole unit, so nothing is rounded before the final average.
+// Makes one version of an image from its rows, and keeps none of them. Distances are in the units
+// that strip.stet describes.
 part proofs/shrinker
 
-import ./geometry { Axis, Plan, Position, Side }
-import ./ideal {
-  Color, Quantity, amount, color_at, ideal_color, is_ideal_pixel, is_ideal_row, overlap, row_total,
-  total,
-}
-import ./pixel { Sums, pixel_at, pixel_size }
+import ./geometry { Axis, Plan, Position, max_side }
+import ./ideal { Quantity, is_ideal_pixel, is_ideal_row, overlap, row_total, total }
+import ./pixel { Sums, pixel_size }
+import ./strip { holds_row_totals, sums_under }
+
+// Source rows that claims can speak of, though they're never stored.
+pub type History = ProofOnly<List<List<u8>>>
 
 pub type Shrinker {
   pub readonly plan: Plan,
   pub readonly rows_taken: Position = 0,
   pub readonly rows_given: Position = 0,
   sums: List<Sums>,  // what has arrived of the area under each pixel of the next output row
-  pub readonly seen: ProofOnly<List<List<u8>>> = proof_only([]),  // the source rows so far
+  pub readonly seen: History = proof_only([]),  // the source rows so far
 }
   claim @seen.size == @rows_taken
-  claim if @rows_given < @plan.down.count {
-    every x, sums in @sums { holds_totals(sums, @seen, @plan, x, @rows_given) }
-  }
-
+  claim if @rows_given < @plan.down.count { all_hold_totals(@sums, @seen, @plan, @rows_given) }
   // One row of sums is all that's kept, however tall the image is.
   claim @sums.size == @plan.across.count
   // Exactly those rows have been given whose whole area has arrived.
@@ -31,6 +27,11 @@ pub type Shrinker {
   // By the end of the source, that's every row that was promised.
   claim @rows_given <= @plan.output().height
   claim if @rows_taken == @plan.source.height { @rows_given == @plan.output().height }
+
+spec fn all_hold_totals(sums: [Sums], rows: [List<u8>], plan: Plan, y: Int) -> Bool {
+  sums.size == plan.across.count
+    and every x in 0..sums.size { holds_totals(sums[x], rows, plan, x, y) }
+}
 
 spec fn holds_totals(sums: Sums, rows: [List<u8>], plan: Plan, x: Int, y: Int) -> Bool {
   every quantity: Quantity { sums.get(quantity) == total(rows, plan, x, y, quantity) }
@@ -63,24 +64,12 @@ pub fn Shrinker.add_row(edit self, row: [u8]) -> Row? {
   claim @seen == old @seen + [row]
   claim if result is some(finished) { is_ideal_row(finished.bytes, @seen, @plan, finished.index) }
 
-  plan = @plan
-  down = plan.down
+  down = @plan.down
   y = @rows_given
   in_crop = @rows_taken - down.start
-  spec earlier = @seen
-  spec before = @sums
+  earlier = @seen
   @rows_taken += 1
   @seen = proof_only(@seen + [row])
-  prove every x: Int, quantity: Quantity {
-    total(@seen, plan, x, y, quantity)
-      == total(earlier, plan, x, y, quantity)
-        + overlap(down, y, earlier.size) * row_total(
-          row, plan.source.width, plan.across, x, quantity,
-        )
-  } by {
-    one_more_row(earlier, row, plan, x, y, quantity)
-  }
-
   if not (0 <= in_crop < down.length) {
     prove if y < down.count { overlap(down, y, earlier.size) == 0 }
     return none
@@ -91,133 +80,74 @@ pub fn Shrinker.add_row(edit self, row: [u8]) -> Row? {
   prove y < down.count
   prove overlap(down, y, earlier.size) == min(remaining, down.count)
   if remaining > down.count {
-    for x, edit sums in @sums {
-      invariant every done in 0..x { holds_totals(@sums[done], @seen, plan, done, y) }
-      invariant every later in x..before.size { @sums[later] == before[later] }
-
-      prove holds_totals(sums, earlier, plan, x, y)
-      proof total_area(earlier, plan, x, y)
-      prove sums.area <= plan.across.length * down.length
-      sums.add(strip(row, plan, x), down.count)
-      prove holds_totals(sums, @seen, plan, x, y)
-    }
-
+    continue_row(edit @sums, row, @plan, y, earlier)
     return none
   }
 
-  // Any part of this source row that's below that edge begins the next output row.
-  prove overlap(down, y + 1, earlier.size) == down.count - remaining
-  prove covered(down, y, @seen.size) == down.length
-  var bytes = List<u8>()
-  bytes.reserve(@sums.size * pixel_size)
-  for x, edit sums in @sums {
-    invariant bytes.size == 4 * x
-    invariant every done in 0..x { is_ideal_pixel(bytes, @seen, plan, done, y) }
-    invariant every done in 0..x { holds_totals(@sums[done], @seen, plan, done, y + 1) }
-    invariant every later in x..before.size { @sums[later] == before[later] }
-
-    prove holds_totals(sums, earlier, plan, x, y)
-    proof total_area(earlier, plan, x, y)
-    prove sums.area <= plan.across.length * down.length
-    under = strip(row, plan, x)
-    sums.add(under, remaining)
-    prove holds_totals(sums, @seen, plan, x, y)
-    proof total_area(@seen, plan, x, y)
-    average = sums.average()
-    bytes.extend(average.bytes())
-    prove every color: Color { color_at(bytes, x, color) == average.color(color) } by {
-      cases color
-    }
-
-    prove every color: Color {
-      average.color(color) == ideal_color(@seen, plan, x, y, color)
-    }
-
-    prove is_ideal_pixel(bytes, @seen, plan, x, y)
-    sums = Sums()
-    sums.add(under, down.count - remaining)
-    prove every quantity: Quantity {
-      sums.get(quantity) == total(@seen, plan, x, y + 1, quantity)
-    } by {
-      nothing_before_its_top(earlier, plan, x, y + 1, quantity)
-      one_more_row(earlier, row, plan, x, y + 1, quantity)
-    }
-  }
-
+  bytes = finish_row(edit @sums, row, @plan, y, remaining, earlier)
   @rows_given += 1
   Row { index: y, bytes }
 }
 
-// The source pixels in which an output pixel begins and ends, and how many units of each it covers.
-data Edges { first: Position, first_share: Side, last: Position, last_share: Position }
-
-spec fn are_edges(edges: Edges, axis: Axis, output: Int) -> Bool {
-  edges.first < edges.last
-    and edges.first_share <= axis.count
-    and edges.last_share < axis.count
-    and (edges.first + 1 - axis.start) * axis.count - edges.first_share == output * axis.length
-    and (edges.last - axis.start) * axis.count + edges.last_share == (output + 1) * axis.length
-}
-
-fn edges_of(axis: Axis, output: Position) -> Edges {
-  proved require output < axis.count
+// Adds a source row that lies wholly under output row `y`.
+fn continue_row(edit sums: [Sums], row: [u8], plan: Plan, y: Position, earlier: History) {
+  proved require row.size == plan.source.width * pixel_size, all_hold_totals(sums, earlier, plan, y)
+  proved require overlap(plan.down, y, earlier.size) == plan.down.count
   claim never panics
-  claim are_edges(result, axis, output)
-  claim result.last + min(result.last_share, 1) <= axis.start + axis.length
+  claim all_hold_totals(sums, earlier + [row], plan, y)
 
-  from = output * axis.length
-  to = from + axis.length
-  Edges {
-    first: axis.start + from / axis.count,
-    first_share: axis.count - from % axis.count,
-    last: axis.start + to / axis.count,
-    last_share: to % axis.count,
+  for x in 0..sums.size {
+    invariant every done in 0..x { holds_totals(sums[done], earlier + [row], plan, done, y) }
+    invariant every later in x..sums.size { holds_totals(sums[later], earlier, plan, later, y) }
+
+    under = sums_under(row, plan, x)
+    proof adding_a_strip(sums[x], under, plan.down.count, earlier, row, plan, x, y)
+    sums[x].add(under, plan.down.count)
   }
 }
 
-// Adds up the part of a source row that lies under output column `x`.
-fn strip(row: [u8], plan: Plan, x: Position) -> Sums {
-  proved require x < plan.across.count, row.size == plan.source.width * pixel_size
+// Returns output row `y`, which ends `share` units into this source row. The rest of the source row
+// begins the next output row's sums.
+fn finish_row(
+  edit sums: [Sums],
+  row: [u8],
+  plan: Plan,
+  y: Position,
+  share: Position,
+  earlier: History,
+) -> List<u8> {
+  proved require row.size == plan.source.width * pixel_size, all_hold_totals(sums, earlier, plan, y)
+  proved require share
+    == (y + 1) * plan.down.length - (earlier.size - plan.down.start) * plan.down.count
+  proved require share <= plan.down.count
   claim never panics
-  claim result.area == plan.across.length
-  claim every quantity: Quantity {
-    result.get(quantity) == row_total(row, plan.source.width, plan.across, x, quantity)
+  claim result.size == 4 * sums.size and is_ideal_row(result, earlier + [row], plan, y)
+  claim all_hold_totals(sums, earlier + [row], plan, y + 1)
+
+  rest = plan.down.count - share
+  prove overlap(plan.down, y, earlier.size) == share
+    and overlap(plan.down, y + 1, earlier.size) == rest
+  prove covered(plan.down, y, earlier.size + 1) == plan.down.length
+  var bytes = List<u8>()
+  bytes.reserve(sums.size * pixel_size)
+  for x in 0..sums.size {
+    invariant bytes.size == 4 * x
+    invariant every done in 0..x { is_ideal_pixel(bytes, earlier + [row], plan, done, y) }
+    invariant every done in 0..x { holds_totals(sums[done], earlier + [row], plan, done, y + 1) }
+    invariant every later in x..sums.size { holds_totals(sums[later], earlier, plan, later, y) }
+
+    under = sums_under(row, plan, x)
+    proof adding_a_strip(sums[x], under, share, earlier, row, plan, x, y)
+    sums[x].add(under, share)
+    prove holds_totals(sums[x], earlier + [row], plan, x, y)
+    sums[x].average().append_to(edit bytes)
+    prove is_ideal_pixel(bytes, earlier + [row], plan, x, y)
+
+    sums[x] = Sums()
+    proof a_new_row_is_empty(earlier, plan, x, y + 1)
+    proof adding_a_strip(sums[x], under, rest, earlier, row, plan, x, y + 1)
+    sums[x].add(under, rest)
   }
 
-  edges = edges_of(plan.across, x)
-  var sums = Sums()
-  sums.add(Sums.of(pixel_at(row, edges.first)), edges.first_share)
-  sums.add(whole_pixels(row, edges.first + 1, edges.last), plan.across.count)
-
-  // If the edge falls between two pixels, `last` may be past the end of the row.
-  if edges.last_share > 0 {
-    sums.add(Sums.of(pixel_at(row, edges.last)), edges.last_share)
-  }
-
-  prove every quantity: Quantity {
-    sums.get(quantity) == row_total(row, plan.source.width, plan.across, x, quantity)
-  } by {
-    row_total_in_pieces(row, plan.source.width, plan.across, x, edges, quantity)
-  }
-
-  sums
-}
-
-fn whole_pixels(row: [u8], from: Position, to: Position) -> Sums {
-  proved require to * pixel_size <= row.size
-  claim never panics
-  claim result.area == max(to - from, 0)
-  claim every quantity: Quantity { result.get(quantity) == run_total(row, from, to, quantity) }
-
-  var sums = Sums()
-  for column in from..to {
-    invariant sums.area == column - from
-    invariant every quantity: Quantity {
-      sums.get(quantity) == run_total(row, from, column, quantity)
-    }
-
-    sums.add(Sums.of(pixel_at(row, column)), 1)
-  }
-
-  sums
+  bytes
 }

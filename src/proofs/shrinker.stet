@@ -2,60 +2,6 @@ part of shrinker
 
 // The lemmas that tie the shrinker's arithmetic to the overlaps in ideal.stet.
 
-spec fn run_total(row: [u8], from: Int, to: Int, quantity: Quantity) -> Int {
-  decreases to - from
-
-  if to <= from {
-    0
-  } else {
-    run_total(row, from, to - 1, quantity) + amount(row, to - 1, quantity)
-  }
-}
-
-// An output pixel covers the end of one source pixel, some whole ones, and the start of another.
-proof fn overlap_in_pieces(axis: Axis, output: Int, source: Int, edges: Edges) {
-  require are_edges(edges, axis, output)
-  claim overlap(axis, output, source)
-    == if source == edges.first {
-      edges.first_share
-    } else if source == edges.last {
-      edges.last_share
-    } else if edges.first < source < edges.last {
-      axis.count
-    } else {
-      0
-    }
-}
-
-proof fn row_total_in_pieces(
-  row: [u8],
-  columns: Int,
-  across: Axis,
-  x: Int,
-  edges: Edges,
-  quantity: Quantity,
-) {
-  require are_edges(edges, across, x)
-  decreases columns
-  claim row_total(row, columns, across, x, quantity)
-    == (if columns > edges.first {
-      edges.first_share * amount(row, edges.first, quantity)
-    } else {
-      0
-    })
-      + across.count * run_total(row, edges.first + 1, min(columns, edges.last), quantity)
-      + (if columns > edges.last {
-        edges.last_share * amount(row, edges.last, quantity)
-      } else {
-        0
-      })
-
-  if columns > 0 {
-    row_total_in_pieces(row, columns - 1, across, x, edges, quantity)
-    overlap_in_pieces(across, x, columns - 1, edges)
-  }
-}
-
 // How much of an output pixel the first `pixels` source pixels cover, along one axis.
 spec fn covered(axis: Axis, output: Int, pixels: Int) -> Int {
   min(max((pixels - axis.start) * axis.count - output * axis.length, 0), axis.length)
@@ -107,4 +53,39 @@ proof fn one_more_row(rows: [List<u8>], row: [u8], plan: Plan, x: Int, y: Int, q
       + overlap(plan.down, y, rows.size) * row_total(
         row, plan.source.width, plan.across, x, quantity,
       )
+}
+
+// Adding a row's share of its strip brings a pixel's sums up to date, and they stay small enough.
+proof fn adding_a_strip(
+  sums: Sums,
+  under: Sums,
+  share: Int,
+  earlier: [List<u8>],
+  row: [u8],
+  plan: Plan,
+  x: Int,
+  y: Int,
+) {
+  require 0 <= x < plan.across.count, y >= 0, share == overlap(plan.down, y, earlier.size)
+  require holds_totals(sums, earlier, plan, x, y), holds_row_totals(under, row, plan, x)
+  claim every quantity: Quantity {
+    sums.get(quantity) + share * under.get(quantity) == total(earlier + [row], plan, x, y, quantity)
+  } by {
+    one_more_row(earlier, row, plan, x, y, quantity)
+  }
+
+  claim sums.area + under.area * share
+    == plan.across.length * covered(plan.down, y, earlier.size + 1)
+  claim sums.area + under.area * share <= max_side * max_side
+
+  one_more_row(earlier, row, plan, x, y, :area)
+  total_area(earlier + [row], plan, x, y)
+  prove sums.area == sums.get(:area) and under.area == under.get(:area)
+}
+
+proof fn a_new_row_is_empty(rows: [List<u8>], plan: Plan, x: Int, y: Int) {
+  require (rows.size - plan.down.start) * plan.down.count <= y * plan.down.length
+  claim every quantity: Quantity { total(rows, plan, x, y, quantity) == 0 } by {
+    nothing_before_its_top(rows, plan, x, y, quantity)
+  }
 }

@@ -1,0 +1,57 @@
+part of strip
+
+// The lemmas that tie a strip's three pieces to the overlaps in ideal.stet.
+
+spec fn run_total(row: [u8], from: Int, to: Int, quantity: Quantity) -> Int {
+  decreases to - from
+
+  if to <= from {
+    0
+  } else {
+    run_total(row, from, to - 1, quantity) + amount(row, to - 1, quantity)
+  }
+}
+
+// An output pixel covers the end of one source pixel, some whole ones, and the start of another.
+proof fn overlap_in_pieces(axis: Axis, output: Int, source: Int, edges: Edges) {
+  require are_edges(edges, axis, output)
+  claim overlap(axis, output, source)
+    == if source == edges.first {
+      edges.first_share
+    } else if source == edges.last {
+      edges.last_share
+    } else if edges.first < source < edges.last {
+      axis.count
+    } else {
+      0
+    }
+}
+
+proof fn row_total_in_pieces(
+  row: [u8],
+  columns: Int,
+  across: Axis,
+  x: Int,
+  edges: Edges,
+  quantity: Quantity,
+) {
+  require are_edges(edges, across, x)
+  decreases columns
+  claim row_total(row, columns, across, x, quantity)
+    == (if columns > edges.first {
+      edges.first_share * amount(row, edges.first, quantity)
+    } else {
+      0
+    })
+      + across.count * run_total(row, edges.first + 1, min(columns, edges.last), quantity)
+      + (if columns > edges.last {
+        edges.last_share * amount(row, edges.last, quantity)
+      } else {
+        0
+      })
+
+  if columns > 0 {
+    row_total_in_pieces(row, columns - 1, across, x, edges, quantity)
+    overlap_in_pieces(across, x, columns - 1, edges)
+  }
+}

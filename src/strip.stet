@@ -1,0 +1,86 @@
+// Adds up a strip: the part of one source row that lies under one output column.
+//
+// Along an axis, a source pixel is `count` units long and an output pixel is `length` units long.
+// Every edge then falls on a whole unit, so nothing is rounded before the final average.
+part proofs/strip
+
+import ./geometry { Axis, Plan, Position, Side }
+import ./ideal { Quantity, amount, overlap, row_total }
+import ./pixel { Sums, pixel_at, pixel_size }
+
+pub fn sums_under(row: [u8], plan: Plan, x: Position) -> Sums {
+  proved require x < plan.across.count, row.size == plan.source.width * pixel_size
+  claim never panics
+  claim result.area == plan.across.length
+  claim holds_row_totals(result, row, plan, x)
+
+  edges = edges_of(plan.across, x)
+  var sums = Sums()
+  sums.add(Sums.of(pixel_at(row, edges.first)), edges.first_share)
+  sums.add(whole_pixels(row, edges.first + 1, edges.last), plan.across.count)
+
+  // If the edge falls between two pixels, `last` may be past the end of the row.
+  if edges.last_share > 0 {
+    sums.add(Sums.of(pixel_at(row, edges.last)), edges.last_share)
+  }
+
+  prove every quantity: Quantity {
+    sums.get(quantity) == row_total(row, plan.source.width, plan.across, x, quantity)
+  } by {
+    row_total_in_pieces(row, plan.source.width, plan.across, x, edges, quantity)
+  }
+
+  sums
+}
+
+pub spec fn holds_row_totals(sums: Sums, row: [u8], plan: Plan, x: Int) -> Bool {
+  every quantity: Quantity {
+    sums.get(quantity) == row_total(row, plan.source.width, plan.across, x, quantity)
+  }
+}
+
+// The source pixels in which an output pixel begins and ends, and how many units of each it covers.
+data Edges { first: Position, first_share: Side, last: Position, last_share: Position }
+
+spec fn are_edges(edges: Edges, axis: Axis, output: Int) -> Bool {
+  edges.first < edges.last
+    and edges.first_share <= axis.count
+    and edges.last_share < axis.count
+    and (edges.first + 1 - axis.start) * axis.count - edges.first_share == output * axis.length
+    and (edges.last - axis.start) * axis.count + edges.last_share == (output + 1) * axis.length
+}
+
+fn edges_of(axis: Axis, output: Position) -> Edges {
+  proved require output < axis.count
+  claim never panics
+  claim are_edges(result, axis, output)
+  claim result.last + min(result.last_share, 1) <= axis.start + axis.length
+
+  from = output * axis.length
+  to = from + axis.length
+  Edges {
+    first: axis.start + from / axis.count,
+    first_share: axis.count - from % axis.count,
+    last: axis.start + to / axis.count,
+    last_share: to % axis.count,
+  }
+}
+
+fn whole_pixels(row: [u8], from: Position, to: Position) -> Sums {
+  proved require to * pixel_size <= row.size
+  claim never panics
+  claim result.area == max(to - from, 0)
+  claim every quantity: Quantity { result.get(quantity) == run_total(row, from, to, quantity) }
+
+  var sums = Sums()
+  for column in from..to {
+    invariant sums.area == column - from
+    invariant every quantity: Quantity {
+      sums.get(quantity) == run_total(row, from, column, quantity)
+    }
+
+    sums.add(Sums.of(pixel_at(row, column)), 1)
+  }
+
+  sums
+}
