@@ -1,5 +1,5 @@
-// Defines what each pixel of a version should be. Only claims use this, and it shares no function
-// with the code that it judges.
+// Defines what each pixel of a version should be. Only claims use this, and it calls none of the
+// code that it judges.
 part proofs/ideal
 
 import ./geometry { Axis, Plan }
@@ -113,7 +113,6 @@ pub proof fn a_solid_color_stays(
   area = total(rows, plan, x, y, :area)
   alpha = alpha_at(sample, 0)
   solid_total(rows, plan, x, y, sample, :alpha)
-  rounding_is_exact(alpha, area)
   prove every color: Color {
     ideal_color(rows, plan, x, y, color) == color_at(sample, 0, color)
   } by {

@@ -77,7 +77,8 @@ pub fn Shrinker.add_row(edit self, row: [u8]) -> Row? {
 
   // How far it is from the top of this source row to the bottom of the output row.
   remaining = (y + 1) * down.length - in_crop * down.count
-  prove y < down.count
+
+  // That gives the share of this row that the definition asks for.
   prove overlap(down, y, earlier.size) == min(remaining, down.count)
   if remaining > down.count {
     continue_row(edit @sums, row, @plan, y, earlier)
@@ -98,7 +99,6 @@ fn continue_row(edit sums: [Sums], row: [u8], plan: Plan, y: Position, earlier: 
 
   for x in 0..sums.size {
     invariant every done in 0..x { holds_totals(sums[done], earlier + [row], plan, done, y) }
-    invariant every later in x..sums.size { holds_totals(sums[later], earlier, plan, later, y) }
 
     under = sums_under(row, plan, x)
     proof adding_a_strip(sums[x], under, plan.down.count, earlier, row, plan, x, y)

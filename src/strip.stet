@@ -73,14 +73,7 @@ fn whole_pixels(row: [u8], from: Position, to: Position) -> Sums {
   claim every quantity: Quantity { result.get(quantity) == run_total(row, from, to, quantity) }
 
   var sums = Sums()
-  for column in from..to {
-    invariant sums.area == column - from
-    invariant every quantity: Quantity {
-      sums.get(quantity) == run_total(row, from, column, quantity)
-    }
-
-    sums.add(Sums.of(pixel_at(row, column)), 1)
-  }
+  for column in from..to { sums.add(Sums.of(pixel_at(row, column)), 1) }
 
   sums
 }

@@ -6,8 +6,7 @@ import ./pixel { pixel_size }
 import ./protocol { Refusal, Request }
 import ./shrinker { Shrinker }
 
-// The largest request holds a source row of 4 MB, 6.4 MB of sums, and a finished row on its way
-// out.
+// The largest request holds a 4 MB source row, 6.4 MB of sums, and a finished row to send.
 const max_request_memory = 16 << 20
 
 pub const options: listener.Options = listener.Options {

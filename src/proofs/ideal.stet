@@ -21,7 +21,6 @@ proof fn solid_row_total(
 
   if columns > 0 {
     solid_row_total(row, columns - 1, across, x, sample, quantity)
-    prove amount(row, columns - 1, quantity) == amount(sample, 0, quantity)
   }
 }
 

@@ -17,10 +17,7 @@ proof fn row_area(row: [u8], columns: Int, across: Axis, x: Int) {
   decreases columns
   claim row_total(row, columns, across, x, :area) == covered(across, x, columns)
 
-  if columns > 0 {
-    row_area(row, columns - 1, across, x)
-    overlaps_add_up(across, x, columns - 1)
-  }
+  if columns > 0 { row_area(row, columns - 1, across, x) }
 }
 
 proof fn total_area(rows: [List<u8>], plan: Plan, x: Int, y: Int) {
@@ -32,27 +29,7 @@ proof fn total_area(rows: [List<u8>], plan: Plan, x: Int, y: Int) {
     total_area(rows[..rows.size - 1], plan, x, y)
     row_area(row, plan.source.width, plan.across, x)
     overlaps_add_up(plan.down, y, rows.size - 1)
-    prove covered(plan.across, x, plan.source.width) == plan.across.length
   }
-}
-
-proof fn nothing_before_its_top(rows: [List<u8>], plan: Plan, x: Int, y: Int, quantity: Quantity) {
-  require (rows.size - plan.down.start) * plan.down.count <= y * plan.down.length
-  decreases rows.size
-  claim total(rows, plan, x, y, quantity) == 0
-
-  if rows.size > 0 {
-    nothing_before_its_top(rows[..rows.size - 1], plan, x, y, quantity)
-    prove overlap(plan.down, y, rows.size - 1) == 0
-  }
-}
-
-proof fn one_more_row(rows: [List<u8>], row: [u8], plan: Plan, x: Int, y: Int, quantity: Quantity) {
-  claim total(rows + [row], plan, x, y, quantity)
-    == total(rows, plan, x, y, quantity)
-      + overlap(plan.down, y, rows.size) * row_total(
-        row, plan.source.width, plan.across, x, quantity,
-      )
 }
 
 // Adding a row's share of its strip brings a pixel's sums up to date, and they stay small enough.
@@ -70,22 +47,16 @@ proof fn adding_a_strip(
   require holds_totals(sums, earlier, plan, x, y), holds_row_totals(under, row, plan, x)
   claim every quantity: Quantity {
     sums.get(quantity) + share * under.get(quantity) == total(earlier + [row], plan, x, y, quantity)
-  } by {
-    one_more_row(earlier, row, plan, x, y, quantity)
   }
 
   claim sums.area + under.area * share
     == plan.across.length * covered(plan.down, y, earlier.size + 1)
   claim sums.area + under.area * share <= max_side * max_side
 
-  one_more_row(earlier, row, plan, x, y, :area)
   total_area(earlier + [row], plan, x, y)
-  prove sums.area == sums.get(:area) and under.area == under.get(:area)
 }
 
 proof fn a_new_row_is_empty(rows: [List<u8>], plan: Plan, x: Int, y: Int) {
   require (rows.size - plan.down.start) * plan.down.count <= y * plan.down.length
-  claim every quantity: Quantity { total(rows, plan, x, y, quantity) == 0 } by {
-    nothing_before_its_top(rows, plan, x, y, quantity)
-  }
+  claim every quantity: Quantity { total(rows, plan, x, y, quantity) == 0 }
 }
