@@ -14,3 +14,12 @@
 5. The hidden color of fully transparent pixels never bleeds into visible ones.
 6. I get a row as soon as I've sent the rows under it, and a taller image takes no more of the server's memory.
 7. I'm never told that an image is done when it isn't, and nobody else's image gets into mine.
+
+## Other rules
+- A half is rounded up, both in a side's length and in a pixel's value.
+- A `fill` crops to whole source pixels. If the margins can't be equal, the right or the bottom loses the odd one.
+- An area that's so faint that its alpha rounds to 0 still takes its color from its visible pixels.
+- Versions that finish a row at the same source row send them in the order that they were asked for.
+- The rows that a `fill` crops away still have to be sent, and `done` waits for them.
+- Labels are case-sensitive, and the words of a request may be separated by any run of spaces.
+- A connection that begins as HTTP or TLS does is closed with no reply.
