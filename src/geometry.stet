@@ -89,17 +89,31 @@ spec fn is_centered(axis: Axis, side: Int) -> Bool {
   after == axis.start or after == axis.start + 1
 }
 
-// One side of `actual` is that of `bounds`, and the other is in proportion to `shape`.
+// `shape` is scaled until it first touches `bounds`, and its other side stays in proportion.
 spec fn is_scaled_to_touch(actual: Dimensions, shape: Dimensions, bounds: Dimensions) -> Bool {
-  has_its_width = actual.width == bounds.width
+  touches_sides = actual.width == bounds.width
+    and shape.height * bounds.width <= bounds.height * shape.width
     and is_nearest_side(actual.height, shape.height * bounds.width, shape.width)
-  has_its_height = actual.height == bounds.height
+  touches_top = actual.height == bounds.height
+    and shape.width * bounds.height <= bounds.width * shape.height
     and is_nearest_side(actual.width, shape.width * bounds.height, shape.height)
-  has_its_width or has_its_height
+  touches_sides or touches_top
 }
 
-// `side` is within half a pixel of the fraction, or is 1 where the fraction is less than that.
+// `side` is the whole number nearest to the fraction, with a half going up, or is 1 where the
+// fraction is less than that.
 spec fn is_nearest_side(side: Int, numerator: Int, denominator: Int) -> Bool {
   error = side * denominator - numerator
-  -denominator <= 2 * error <= denominator or (side == 1 and numerator < denominator)
+  -denominator < 2 * error <= denominator or (side == 1 and numerator < denominator)
+}
+
+// The rule leaves no choice, so any change to the rounding breaks a claim of `plan`.
+pub proof fn only_one_size_touches(
+  a: Dimensions,
+  b: Dimensions,
+  shape: Dimensions,
+  bounds: Dimensions,
+) {
+  require is_scaled_to_touch(a, shape, bounds), is_scaled_to_touch(b, shape, bounds)
+  claim a == b
 }

@@ -12,6 +12,17 @@ test "a fit rounds to the nearest pixel, with a half going up, but never to none
   expect plan(sized(max_side, 1), :fit, sized(3, 3)).output() == sized(3, 1)
 }
 
+test "a half also goes up in a fit's width, and in either side of a fill's crop" {
+  expect plan(sized(5, 10), :fit, sized(3, 3)).output() == sized(2, 3)
+  expect plan(sized(9, 5), :fill, sized(1, 2)).across == Axis { start: 3, length: 3, count: 1 }
+  expect plan(sized(5, 9), :fill, sized(2, 1)).down == Axis { start: 3, length: 3, count: 1 }
+}
+
+test "a narrow image stops at the side that it touches first" {
+  // At the box's full height it would be 1.4 pixels wide, which also rounds to 1.
+  expect plan(sized(14, 1000), :fit, sized(1, 100)).output() == sized(1, 71)
+}
+
 test "an image that already fits isn't enlarged" {
   expect plan(sized(30, 20), :fit, sized(200, 200)).output() == sized(30, 20)
 }
