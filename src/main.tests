@@ -1,6 +1,7 @@
 // These tests run the real main on a simulated network and clock.
 import tasks
 import server/scenarios { checkpoint, close, send_sigterm, wait, write_bytes }
+import ./model { Job }
 
 fn with_server(scenario: fn()) {
   scenarios.run(main, settings: ["--listen", "127.0.0.1:8090"], scenario)
@@ -26,6 +27,41 @@ test "rows come back labeled and interleaved while the rest is still to be sent"
     expect send("a", grays([20, 30])) == frame("row half 0 4", [15])
     expect send("a", grays([40, 50])) == frame("row tile 0 4", [35])
     expect send("a", grays([60, 70])) == concat([frame("row half 1 4", [55]), "done\n"])
+  })
+}
+
+test "versions that finish together are sent in the order asked for" with scenarios {
+  with_server(() => {
+    _ = send("a", "shrink 2x1 b=fit:1x1 c=fit:2x1 a=fill:1x1\n")
+    expect send("a", grays([10, 20])) == concat([
+      frame("row b 0 4", [15]),
+      frame("row c 0 8", [10, 20]),
+      frame("row a 0 4", [10]),
+      "done\n",
+    ])
+  })
+}
+
+test "each line and each row that's sent gets the model's reply" (job: Job) with scenarios {
+  with_server(() => {
+    for turn in job.turns() { expect send("a", turn.sent) == turn.reply }
+  })
+}
+
+type Piece = Int where 1 <= it <= 200
+
+test "clients that send two images each, in pieces and at once, get the model's replies" (
+  clients: [(Job, Job, Piece); 3],
+) with scenarios {
+  with_server(() => {
+    _ = simulate(only: [], () => tasks.map_index(3, i => {
+      (first, second, piece) = clients[i]
+      turns = first.turns() + second.turns()
+      sent = turns.flat_map(turn => turn.sent)
+      var replies = List<u8>()
+      for bytes in sent.chunks(piece + sent.size / 8) { replies.extend(send("client-{i}", bytes)) }
+      expect replies == turns.flat_map(turn => turn.reply)
+    }))
   })
 }
 
@@ -96,6 +132,15 @@ test "a refusal says why, and closes the connection" with scenarios {
     expect reply.bytes() == "error bad_dimensions dimensions are WxH, each from 1 to 1000000\n"
     expect reply.is_closed()
     expect send("b", "x".repeat(5000)) == "error line_too_long a request is at most 4096 bytes\n"
+  })
+}
+
+test "a connection that begins as HTTP or TLS does is closed with no reply" with scenarios {
+  with_server(() => {
+    http = write_bytes("a", "POST / HTTP/1.1\r\nHost: a\r\n\r\nshrink 1x1 v=fit:1x1\nRGBA", 1s)
+    expect http.bytes() == "" and http.is_closed()
+    tls = write_bytes("b", [0x16, 3, 1, 0, 200, 1, 0, 0, 196, 3, 3, '\n'], 1s)
+    expect tls.bytes() == "" and tls.is_closed()
   })
 }
 

@@ -27,6 +27,8 @@ test "labels are short, plain and different" {
   expect answer("shrink 4x4 {"a".repeat(32)}=fit:2x2").starts_with("ok ")
 }
 
+expect answer("shrink 4x4 a=fit:2x2 A=fit:1x1") == "ok a=2x2 A=1x1\n"
+expect answer("  shrink   4x4  a=fit:2x2 ") == "ok a=2x2\n"
 expect answer("shrink 4x4 a=stretch:2x2") == "bad_mode"
 
 test "a request may have 32 sizes" {

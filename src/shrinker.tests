@@ -1,7 +1,5 @@
-import random
 import ./geometry { Dimensions, Mode }
-
-type Image = List<List<u8>>
+import ./model { Image, Small, noise, range }
 
 fn plan_for(image: Image, mode: Mode, width: Int, height: Int) -> Plan {
   source = Dimensions { width: image[0].size / 4, height: image.size }
@@ -40,52 +38,6 @@ test "a row is given as soon as the last source row under it has arrived" {
   expect range(7).filter(y => fill.add_row(image[y]) is not none) == [4]
 }
 
-fn range(size: Size) -> List<Int> { List.filled_by(size, i => i) }
-
-// The model enlarges the crop until each output pixel covers a whole block of it, and averages
-// that block.
-fn model(image: Image, plan: Plan) -> Image {
-  range(plan.down.count).map(y => range(plan.across.count).flat_map(x => {
-    var block = List<List<u8>>()
-    for fine_y in y * plan.down.length..(y + 1) * plan.down.length {
-      for fine_x in x * plan.across.length..(x + 1) * plan.across.length {
-        at = 4 * (plan.across.start + fine_x / plan.across.count)
-        block.push(copy image[plan.down.start + fine_y / plan.down.count][at..at + 4])
-      }
-    }
-
-    model_average(block)
-  }))
-}
-
-fn model_average(block: [List<u8>]) -> List<u8> {
-  alpha = block.sum(each => Int(each[3]))
-  colors = range(3).map(channel => {
-    if alpha == 0 {
-      return rounded(block.sum(each => Int(each[channel])), block.size)
-    }
-
-    rounded(block.sum(each => Int(each[channel]) * Int(each[3])), alpha)
-  })
-
-  colors + [rounded(alpha, block.size)]
-}
-
-fn rounded(total: Int, count: Int) -> u8 {
-  u8((F64(total) / F64(count)).round().to_int() else panic("nothing to average"))
-}
-
-type Small = Int where 1 <= it <= 12
-
-// Half of the pixels are fully transparent, so that whole areas often are.
-fn noise(width: Small, height: Small, seed: u64) -> Image {
-  var rng = random.new(seed)
-  range(height).map(_ => range(width).flat_map(_ => {
-    alphas = [0, 0, 0, 1, 255, rng.below(256)]
-    [rng.below(256), rng.below(256), rng.below(256), alphas[rng.below(6)]].map(n => u8(n))
-  }))
-}
-
 test "it agrees with the model" (
   width: Small,
   height: Small,
@@ -95,7 +47,7 @@ test "it agrees with the model" (
 ) {
   image = noise(width, height, seed)
   plan = plan_for(image, mode, box.0, box.1)
-  expect shrink(image, plan) == model(image, plan)
+  expect shrink(image, plan) == model.shrink(image, plan)
 }
 
 test "a solid color stays the same" (

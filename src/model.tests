@@ -1,0 +1,116 @@
+// A slow, plain version of the whole server, for tests. It calls none of the server's code.
+import random
+import ./geometry { Axis, Dimensions, Mode, Plan }
+
+pub type Image = List<List<u8>>
+pub type Small = Int where 1 <= it <= 12
+
+pub fn range(size: Size) -> List<Int> { List.filled_by(size, i => i) }
+
+// Half of the pixels are fully transparent, so that whole areas often are.
+pub fn noise(width: Small, height: Small, seed: u64) -> Image {
+  var rng = random.new(seed)
+  range(height).map(_ => range(width).flat_map(_ => {
+    alphas = [0, 0, 0, 1, 255, rng.below(256)]
+    [rng.below(256), rng.below(256), rng.below(256), alphas[rng.below(6)]].map(n => u8(n))
+  }))
+}
+
+// A request and its image.
+pub data Job { width: Small, height: Small, seed: u64, boxes: List<Wanted> }
+  where 1 <= boxes.size <= labels.size
+
+pub data Wanted { mode: Mode, width: Small, height: Small }
+
+// These are out of order, and two differ only in case.
+const labels: List<Text> = ["m", "z-9", "M", "a_"]
+
+// What a client sends, and all that it should get before it sends any more.
+pub data Turn { sent: List<u8>, reply: List<u8> }
+
+// There's a turn for the request's line, and one for each source row.
+pub fn Job.turns(self) -> List<Turn> {
+  image = noise(@width, @height, @seed)
+  var turns = image.map(row => Turn { sent: row, reply: [] })
+  var line = "shrink {@width}x{@height}", promise = "ok"
+  for at, box in @boxes {
+    plan = plan_for(Dimensions { width: @width, height: @height }, box)
+    line.add(" {labels[at]}={box.mode.name}:{box.width}x{box.height}")
+    promise.add(" {labels[at]}={plan.across.count}x{plan.down.count}")
+    for y, row in shrink(image, plan) {
+      last_under = source_of(plan.down, (y + 1) * plan.down.length - 1)
+      turns[last_under].reply.extend(concat(["row {labels[at]} {y} {row.size}\n", row]))
+    }
+  }
+
+  turns[@height - 1].reply.extend("done\n")
+  turns.insert(0, Turn { sent: concat([line, "\n"]), reply: concat([promise, "\n"]) })
+  turns
+}
+
+fn plan_for(source: Dimensions, wanted: Wanted) -> Plan {
+  box = Dimensions { width: wanted.width, height: wanted.height }
+  (crop, output) = match wanted.mode {
+    :fit => (source, scaled(source, min(scale_to_touch(source, box), 1.0)))
+    :fill => {
+      scale = scale_to_touch(box, source)
+      (scaled(box, scale), scaled(box, min(scale, 1.0)))
+    }
+  }
+
+  left = (source.width - crop.width) / 2
+  top = (source.height - crop.height) / 2
+  Plan {
+    source,
+    across: Axis { start: left, length: crop.width, count: output.width },
+    down: Axis { start: top, length: crop.height, count: output.height },
+  }
+}
+
+fn scale_to_touch(shape: Dimensions, bounds: Dimensions) -> F64 {
+  min(F64(bounds.width) / F64(shape.width), F64(bounds.height) / F64(shape.height))
+}
+
+fn scaled(shape: Dimensions, scale: F64) -> Dimensions {
+  Dimensions {
+    width: max(nearest(F64(shape.width) * scale), 1),
+    height: max(nearest(F64(shape.height) * scale), 1),
+  }
+}
+
+// This enlarges the crop until each output pixel covers a whole block of it, and averages that
+// block.
+pub fn shrink(image: Image, plan: Plan) -> Image {
+  range(plan.down.count).map(y => range(plan.across.count).flat_map(x => {
+    var block = List<List<u8>>()
+    for fine_y in y * plan.down.length..(y + 1) * plan.down.length {
+      for fine_x in x * plan.across.length..(x + 1) * plan.across.length {
+        at = 4 * source_of(plan.across, fine_x)
+        block.push(copy image[source_of(plan.down, fine_y)][at..at + 4])
+      }
+    }
+
+    average(block)
+  }))
+}
+
+// The source pixel that a pixel of the enlarged crop comes from.
+fn source_of(axis: Axis, fine: Int) -> Int { axis.start + fine / axis.count }
+
+fn average(block: [List<u8>]) -> List<u8> {
+  alpha = block.sum(each => Int(each[3]))
+  colors = range(3).map(channel => {
+    if alpha == 0 {
+      return rounded(block.sum(each => Int(each[channel])), block.size)
+    }
+
+    rounded(block.sum(each => Int(each[channel]) * Int(each[3])), alpha)
+  })
+
+  colors + [rounded(alpha, block.size)]
+}
+
+fn rounded(total: Int, count: Int) -> u8 { u8(nearest(F64(total) / F64(count))) }
+
+// The nudge takes a half up even where a float falls just short of it.
+fn nearest(value: F64) -> Int { (value + 1e-9).round().to_int() else panic("not a number") }
