@@ -1,4 +1,5 @@
 // These tests run the real main on a simulated network and clock.
+import net
 import tasks
 import server/scenarios { checkpoint, close, send_sigterm, wait, write_bytes }
 import ./model { Job }
@@ -9,6 +10,8 @@ fn with_server(scenario: fn()) {
 
 // Sends bytes on the named connection, which stays open, and returns what arrives within a second.
 fn send(connection: Str, bytes: [u8]) -> List<u8> { write_bytes(connection, bytes, 1s).bytes() }
+
+const shutting_down = "error shutting_down the server is stopping, so try again later\n"
 
 test "the dimensions are promised at the start" with scenarios {
   with_server(() => {
@@ -122,7 +125,21 @@ test "a shutdown cuts off an unfinished image, which isn't called done" with sce
     send_sigterm()
     expect since.exit_codes() == [0]
     expect checkpoint().at - since.at <= 4000
-    expect send("a", "") == "error shutting_down the server is stopping, so try again later\n"
+    expect send("a", "") == shutting_down
+  })
+}
+
+test "an image has three seconds to finish after SIGTERM, and no other starts" with scenarios {
+  with_server(() => {
+    expect send("a", concat(["shrink 1x2 v=fit:1x1\n", grays([2])])) == "ok v=1x1\n"
+    since = checkpoint()
+    (_, reply) = tasks.all(send_sigterm, () => {
+      wait(3s)
+      send("a", grays([4]))
+    })
+
+    expect reply == concat([frame("row v 0 4", [3]), "done\n", shutting_down])
+    expect since.exit_codes() == [0]
   })
 }
 
@@ -160,5 +177,80 @@ test "a shutdown doesn't wait for an idle client" with scenarios {
     expect since.exit_codes() == [0]
     expect checkpoint().at - since.at < 1000
     expect send("a", "").starts_with("error shutting_down ")
+  })
+}
+
+// A client that's owed over 300 KB, where the network holds 64 KB. It keeps back its last row.
+type SlowClient { socket: net.Conn, owed: List<u8>, received: List<u8> = [] }
+
+fn SlowClient.new(width: Int) -> SlowClient {
+  :ok(socket) = Net.connect("127.0.0.1", 8090) else panic("the server is listening")
+  rows = max(14_000 / width, 1)
+  size = "{width}x{rows + 1}"
+  labels = ["a", "b", "c", "d", "e", "f"]
+  sizes = labels.map(label => "{label}=fit:{size}").join(" ")
+  expect Net.write(socket, "shrink {size} {sizes}\n") is :sent
+
+  var owed = concat(["ok {labels.map(label => "{label}={size}").join(" ")}\n"])
+  row = List.filled(4 * width, u8(7))
+  for y in 0..rows {
+    expect Net.write(socket, row) is :sent
+    for label in labels { owed.extend(concat(["row {label} {y} {row.size}\n", row])) }
+  }
+
+  SlowClient { socket, owed }
+}
+
+type Ending = still_open | closed | reset
+
+// Reads until the connection ends or goes quiet, pausing before each 8 KB.
+fn SlowClient.read(edit self, pause: Duration) -> Ending {
+  loop {
+    wait(pause)
+    match tasks.limit_waits(5s, () => Net.read(@socket, edit @received, 8192)) {
+      :ok(_) => {}
+      :closed => return :closed
+      :malformed => return :reset
+      :timed_out | :canceled => return :still_open
+    }
+  }
+}
+
+test "a client that stops reading for under a minute loses nothing" with scenarios {
+  with_server(() => {
+    var client = SlowClient(1000)
+    wait(58s)
+    expect client.read(0s) == :still_open
+    expect client.received == client.owed
+  })
+}
+
+test "a client that stops reading is reset after a minute" with scenarios {
+  with_server(() => {
+    var client = SlowClient(1000)
+    wait(62s)
+    expect client.read(0s) == :reset
+    expect client.owed.starts_with(client.received)
+  })
+}
+
+test "a client that catches up during a shutdown gets its rows, and then the error" with scenarios {
+  with_server(() => {
+    var client = SlowClient(each(100, 1000, 16_500))
+    (ending, _) = tasks.all(() => client.read(20ms), send_sigterm)
+    expect ending == :closed
+    expect client.received == concat([client.owed, shutting_down])
+  })
+}
+
+test "a shutdown resets a client rather than put an error inside its row" with scenarios {
+  with_server(() => {
+    var client = SlowClient(each(100, 1000, 16_500))
+
+    // It's still reading when time runs out, so there would be room for an error.
+    pause = each(130ms, 170ms, 400ms)
+    (ending, _) = tasks.all(() => client.read(pause), send_sigterm)
+    expect ending == :reset
+    expect client.received.size > 50_000 and client.owed.starts_with(client.received)
   })
 }
