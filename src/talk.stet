@@ -50,7 +50,7 @@ fn read_row(edit connection: listener.Connection, edit row: List<u8>, size: Size
   row.clear()
   row.reserve(size)
   while row.size < size {
-    // A read only sends what's held back if it has to wait, and a fast client never makes it wait.
+    // A read only promises to send what's held back if it waits, and a fast client never makes it.
     if connection.buffered_size() == 0 { connection.flush() }
     piece = connection.read_some(size - row.size) catch :closed { fail Refusal.truncated }
     row.extend(piece)

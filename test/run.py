@@ -4,15 +4,42 @@
 Tests of behavior, races and failures are in src/main.tests.
 """
 import os
+import select
 import socket
 import subprocess
+import time
 from concurrent.futures import ThreadPoolExecutor
+from contextlib import ExitStack, contextmanager
 
 PORT = int(os.environ["PORT"])
 
 
+@contextmanager
+def running_server(**settings):
+    command = [os.environ["PROGRAM"], "--listen", f"127.0.0.1:{PORT}"]
+    with subprocess.Popen(command, stdout=subprocess.PIPE, env=os.environ | settings) as server:
+        try:
+            assert server.stdout.readline().startswith(b"listening on ")
+            yield
+        finally:
+            server.terminate()
+
+    assert server.returncode == 0, server.returncode
+
+
 def connect():
     return socket.create_connection(("127.0.0.1", PORT), timeout=60)
+
+
+def has_input(connection):
+    return bool(select.select([connection], [], [], 0)[0])
+
+
+def expect_reply(connection, expected):
+    reply = b""
+    while len(reply) < len(expected) and (piece := connection.recv(len(expected) - len(reply))):
+        reply += piece
+    assert reply == expected, reply
 
 
 def send_rows(connection, row, height):
@@ -88,16 +115,103 @@ def an_image_that_ends_in_the_middle_of_a_large_row():
         assert replies.read() == b"ok v=1x1\nerror truncated the image ended before its last row\n"
 
 
-command = [os.environ["PROGRAM"], "--listen", f"127.0.0.1:{PORT}"]
-with subprocess.Popen(command, stdout=subprocess.PIPE) as server:
-    try:
-        assert server.stdout.readline().startswith(b"listening on ")
-        a_scan_far_larger_than_a_connection_may_hold()
-        the_widest_image_in_the_most_and_the_widest_sizes()
-        the_tallest_image()
-        many_clients_beside_one_that_never_reads()
-        an_image_that_ends_in_the_middle_of_a_large_row()
-    finally:
-        server.terminate()
+TINY_IMAGE = b"shrink 1x1 v=fit:1x1\nRGBA"
+TINY_REPLY = b"ok v=1x1\nrow v 0 4\nRGBAdone\n"
 
-assert server.returncode == 0, server.returncode
+# With this many sizes the server is far slower than its client, and it has little to send.
+DOTS = " ".join(f"v{i}=fit:1x1" for i in range(32))
+PROMISED_DOTS = " ".join(f"v{i}=1x1" for i in range(32))
+
+
+def a_client_that_never_makes_the_server_wait_gets_its_row():
+    with connect() as connection:
+        # Replies are held back at first, because more input has already arrived.
+        megabyte = bytes(1 << 20)
+        connection.sendall(TINY_IMAGE + f"shrink 1000x1000000 {DOTS}\n".encode() + megabyte)
+
+        # This is twice what the sockets' buffers can hold.
+        for _ in range(80):
+            if has_input(connection):
+                return expect_reply(connection, TINY_REPLY + f"ok {PROMISED_DOTS}\n".encode())
+            connection.sendall(megabyte)
+        raise AssertionError("a finished row was held back")
+
+
+def longest_wait_beside_a_heavy_row():
+    """Returns the longest that a tiny image took, as a share of the time that a heavy row takes."""
+    with connect() as heavy, connect() as light, ThreadPoolExecutor() as pool:
+
+        def time_a_tiny_image():
+            began = time.monotonic()
+            light.sendall(TINY_IMAGE)
+            expect_reply(light, TINY_REPLY)
+            return time.monotonic() - began
+
+        time_a_tiny_image()  # A new client may be kept in line while the server is loaded.
+        heavy.sendall(f"shrink 1000000x2 {DOTS}\n".encode())
+        expect_reply(heavy, f"ok {PROMISED_DOTS}\n".encode())
+
+        # The first row finishes nothing, so there's no send to let another client run.
+        pool.submit(heavy.sendall, bytes(8_000_000))
+        waits = [time_a_tiny_image()]
+        while not has_input(heavy):
+            waits.append(time_a_tiny_image())
+
+        began = time.monotonic()
+        rows = b"".join(f"row v{i} 0 4\n".encode() + bytes(4) for i in range(32))
+        expect_reply(heavy, rows + b"done\n")
+        return max(waits) / (time.monotonic() - began)
+
+
+def a_heavy_row_does_not_hold_up_another_client():
+    # It's about 1/10, and 1 if the server doesn't yield. On a busy machine, the listener may keep
+    # the tiny image in line for a moment, which spoils that try.
+    assert any(longest_wait_beside_a_heavy_row() < 1 / 3 for _ in range(30))
+
+
+def is_admitted(connection):
+    connection.sendall(b"shrink 1000000x1 v=fit:100000x1\n")
+    with connection.makefile("rb") as replies:
+        line = replies.readline()
+        if line == b"ok v=100000x1\n":
+            return True
+        assert line + replies.read() == b"error busy the server is full, so try again later\n", line
+        return False
+
+
+def finish_the_largest_request(connection):
+    connection.sendall(b"RGBA" * 1_000_000)
+    expect_reply(connection, b"row v 0 400000\n" + b"RGBA" * 100_000 + b"done\n")
+
+
+def a_full_server_says_busy_and_serves_those_it_let_in():
+    with ExitStack() as stack, ThreadPoolExecutor(8) as pool:
+        clients = (stack.enter_context(connect()) for _ in range(12))
+        admitted = [client for client in clients if is_admitted(client)]
+
+        # Each has 16 MB out of half of the 256.
+        assert len(admitted) == 8, len(admitted)
+        list(pool.map(finish_the_largest_request, admitted))
+
+    # There's room again once the server has seen them leave.
+    for _ in range(100):
+        with connect() as client:
+            if is_admitted(client):
+                return finish_the_largest_request(client)
+        time.sleep(0.1)
+    raise AssertionError("the server stayed full")
+
+
+with running_server():
+    a_scan_far_larger_than_a_connection_may_hold()
+    the_widest_image_in_the_most_and_the_widest_sizes()
+    the_tallest_image()
+    many_clients_beside_one_that_never_reads()
+    an_image_that_ends_in_the_middle_of_a_large_row()
+
+with running_server(STET_CORES="1"):
+    a_client_that_never_makes_the_server_wait_gets_its_row()
+    a_heavy_row_does_not_hold_up_another_client()
+
+with running_server(STET_CORES="1", STET_MEMORY="256M"):
+    a_full_server_says_busy_and_serves_those_it_let_in()
