@@ -15,7 +15,21 @@ pub type Label = Text where 1 <= it.size <= max_label_size, it.bytes.all(is_labe
 fn is_label_byte(byte: u8) -> Bool { byte is 'a'..='z' | 'A'..='Z' | '0'..='9' | '-' | '_' }
 
 pub data Version { label: Label, plan: Plan }
-pub data Request { source: Dimensions, versions: List<Version> }
+
+pub type Request { pub readonly source: Dimensions, pub readonly versions: List<Version> }
+  // Every version is of the image that was announced.
+  claim every version in @versions { version.plan.source == @source }
+  // A label says which version a row belongs to.
+  claim has_distinct_labels(@versions)
+  // These limits bound a request's memory.
+  claim 1 <= @versions.size <= 32
+  claim @versions.sum(version => version.plan.across.count) <= 100_000
+
+pub spec fn has_distinct_labels(versions: [Version]) -> Bool {
+  every later in 0..versions.size {
+    every earlier in 0..later { versions[earlier].label != versions[later].label }
+  }
+}
 
 // Why a connection is being closed. The case's name is the code that the client is sent.
 pub type Refusal =
@@ -49,6 +63,8 @@ table explain(refusal: Refusal) -> Text {
 
 // Reads a line such as "shrink 4000x3000 list=fit:200x200 tile=fill:64x64".
 pub fn parse_request(line: [u8]) -> Request {
+  claim never panics
+
   words = (line.utf8() else fail Refusal.bad_request).words().list()
   ["shrink", dimensions, _, ..] = words else fail Refusal.bad_request
   source = parse_dimensions(dimensions)
