@@ -1,5 +1,6 @@
 // The words on the wire, which README.md describes.
 import ./geometry { Dimensions, Mode, Plan, Side, max_side }
+import ./ideal_reply { promised_sizes, row_heading }
 import ./shrinker { Row }
 
 pub const max_line_size = 4096
@@ -103,8 +104,12 @@ fn parse_side(text: Str) -> Side {
 
 // The first reply, which promises each version's dimensions.
 pub fn promise_line(request: Request) -> Text {
+  claim result == "ok".bytes + promised_sizes(request.versions) + "\n".bytes
+
   var line = "ok"
-  for version in request.versions {
+  for at, version in request.versions {
+    invariant line == "ok".bytes + promised_sizes(request.versions[..at])
+
     output = version.plan.output()
     line.add(" {version.label}={output.width}x{output.height}")
   }
@@ -113,6 +118,8 @@ pub fn promise_line(request: Request) -> Text {
 }
 
 pub fn row_frame(label: Label, row: Row) -> List<u8> {
+  claim result == row_heading(label, row.index, row.bytes.size) + row.bytes
+
   concat(["row {label} {row.index} {row.bytes.size}\n", row.bytes])
 }
 
