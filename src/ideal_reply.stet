@@ -8,6 +8,13 @@ import ./protocol { Label, Request, Version, has_distinct_labels }
 
 pub spec type Reply = promise | row(version: Version, y: Int) | done
 
+// The whole source rows in `input`, whose first bytes are `earlier` and aren't part of the image.
+pub spec fn rows_read(request: Request, earlier: [u8], input: [u8]) -> [List<u8>] {
+  size = 4 * request.source.width
+  range_list(0, (input.size - earlier.size) / size)
+    .map(y => input.slice(earlier.size + y * size, earlier.size + (y + 1) * size) else [])
+}
+
 // The replies that are owed once that many source rows have arrived, in order.
 pub spec fn replies_owed(request: Request, arrived: Int) -> [Reply] {
   [Reply.promise]

@@ -1,9 +1,12 @@
 // Handles one connection: it reads each request, and sends the replies.
+part proofs/talk
+
 import net
 import tasks
 import server/listener
+import ./ideal_reply { replies_owed, rows_covered, rows_finished_by, rows_owed, rows_read, spells }
 import ./pixel { pixel_size }
-import ./protocol { Refusal, Request }
+import ./protocol { Refusal, Request, Version }
 import ./shrinker { Shrinker }
 
 // The largest request holds a 4 MB source row, 6.4 MB of sums, and a finished row to send.
@@ -29,16 +32,64 @@ pub fn handle_connection(edit connection: listener.Connection) {
 }
 
 fn shrink_image(edit connection: listener.Connection, request: Request) {
+  // Whatever is sent is the next reply that's owed for the bytes that have been read.
+  claim before listener.Connection.send(now, bytes) {
+    rows = rows_read(request, old connection.consumed, now.consumed)
+    replies_owed(request, rows.size).get(listener.Connection.send.calls.size) is some(reply)
+      and spells(bytes, reply, request, rows)
+  }
+
+  // No reply waits for a later source row.
+  claim before read_row(now, _, size) {
+    rows = rows_read(request, old connection.consumed, now.consumed)
+    size == 4 * request.source.width
+      and listener.Connection.send.calls.size == replies_owed(request, rows.size).size
+  }
+
+  // In the end, it has read just this image, and sent all of its replies.
+  claim if succeeds {
+    connection.consumed.size
+        == old connection.consumed.size + 4 * request.source.width * request.source.height
+      and listener.Connection.send.calls.size == replies_owed(request, request.source.height).size
+  }
+
+  spec earlier = connection.consumed
   connection.send(protocol.promise_line(request))
 
   var shrinkers = request.versions.map(version => Shrinker(version.plan)), row = List<u8>()
-  for _ in 0..request.source.height {
+  spec var rows = List<List<u8>>()
+  for y in 0..request.source.height {
+    invariant rows.size == y and rows == rows_read(request, earlier, connection.consumed)
+    invariant connection.consumed.size == earlier.size + y * 4 * request.source.width
+    invariant shrinkers.size == request.versions.size
+    invariant every at in 0..shrinkers.size { has_seen(shrinkers[at], request.versions[at], rows) }
+    invariant listener.Connection.send.calls.size == 1 + rows_owed(request.versions, y).size
+
+    spec consumed = connection.consumed
     read_row(edit connection, edit row, request.source.width * pixel_size)
+    proof reading_a_row(request, earlier, consumed, row, y)
+    spec above = rows
+    spec rows = rows + [row]
     for at, version in request.versions {
+      invariant connection.consumed == consumed + row
+      invariant shrinkers.size == request.versions.size
+      invariant every done in 0..at { has_seen(shrinkers[done], request.versions[done], rows) }
+      invariant every later in at..shrinkers.size {
+        has_seen(shrinkers[later], request.versions[later], above)
+      }
+
+      invariant listener.Connection.send.calls.size
+        == 1
+          + rows_owed(request.versions, y).size
+          + rows_finished_by(request.versions[..at], y).size
+
       // The widest row takes long enough, in many sizes, to hold up other clients.
       if not tasks.yield_now() { fail listener.EndReason.draining }
-      finished = shrinkers[at].add_row(row) else continue
-      connection.send(protocol.row_frame(version.label, finished))
+      proof the_next_reply(request, y, at)
+      proof covered_rows_are_given(shrinkers[at])
+      output = shrinkers[at].add_row(row)
+      proof covered_rows_are_given(shrinkers[at])
+      if output is some(finished) { connection.send(protocol.row_frame(version.label, finished)) }
     }
   }
 
@@ -47,9 +98,15 @@ fn shrink_image(edit connection: listener.Connection, request: Request) {
 
 // This reads in pieces, because a large `read_exact` that's cut short leaves no way to reply.
 fn read_row(edit connection: listener.Connection, edit row: List<u8>, size: Size) {
+  claim if succeeds {
+    row.size == size and connection.consumed == old connection.consumed + row
+  }
+
   row.clear()
   row.reserve(size)
   while row.size < size {
+    invariant row.size <= size and connection.consumed == old connection.consumed + row
+
     // A read only promises to send what's held back if it waits, and a fast client never makes it.
     if connection.buffered_size() == 0 { connection.flush() }
     piece = connection.read_some(size - row.size) catch :closed { fail Refusal.truncated }
