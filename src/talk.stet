@@ -20,15 +20,41 @@ pub const options: listener.Options = listener.Options {
 }
 
 pub fn handle_connection(edit connection: listener.Connection) {
+  // An image is shrunk as the line before it asks, and each line gets one answer.
+  claim before shrink_image(_, request) {
+    last protocol.parse_request returned parsed
+      and parsed == request
+      and shrink_image.calls.size + 1 == listener.Connection.read_line.calls.size
+  }
+
+  claim before protocol.parse_request(line) { last listener.Connection.read_line returned line }
+
+  // After an image fails, its pixels are never taken for a request.
+  claim before listener.Connection.read_line {
+    shrink_image never failed
+      and shrink_image.calls.size == listener.Connection.read_line.calls.size
+  }
+
+  // Apart from images, all that's sent is one refusal, which comes last.
+  claim before refuse {
+    refuse never called and (protocol.parse_request failed or shrink_image failed)
+  }
+
+  claim never uses network except [listener.Connection.read_line, shrink_image, refuse]
+
   loop {
     connection.mark_idle()  // A shutdown doesn't wait for a connection that is between requests.
     line = connection.read_line(protocol.max_line_size)
 
     // A refusal closes the connection, since the bytes that follow may be pixels.
     shrink_image(edit connection, protocol.parse_request(line)) catch Refusal(refusal) {
-      return connection.send(protocol.error_line(refusal))
+      return refuse(edit connection, refusal)
     }
   }
+}
+
+fn refuse(edit connection: listener.Connection, refusal: Refusal) {
+  connection.send(protocol.error_line(refusal))
 }
 
 fn shrink_image(edit connection: listener.Connection, request: Request) {
@@ -53,6 +79,14 @@ fn shrink_image(edit connection: listener.Connection, request: Request) {
       and listener.Connection.send.calls.size == replies_owed(request, request.source.height).size
   }
 
+  // Nothing follows a reply that failed, and it only gives up if the connection ends.
+  claim before listener.Connection.send { listener.Connection.send never failed }
+  claim fails == (listener.Connection.send failed or read_row failed or let_others_run failed)
+  claim never uses network except [listener.Connection.send, read_row]
+
+  // Other clients and a shutdown get their turn before each version of each row.
+  claim before Shrinker.add_row { Shrinker.add_row.calls.size < let_others_run.calls.size }
+
   spec earlier = connection.consumed
   connection.send(protocol.promise_line(request))
 
@@ -64,6 +98,7 @@ fn shrink_image(edit connection: listener.Connection, request: Request) {
     invariant shrinkers.size == request.versions.size
     invariant every at in 0..shrinkers.size { has_seen(shrinkers[at], request.versions[at], rows) }
     invariant listener.Connection.send.calls.size == 1 + rows_owed(request.versions, y).size
+    invariant Shrinker.add_row.calls.size == let_others_run.calls.size
 
     spec consumed = connection.consumed
     read_row(edit connection, edit row, request.source.width * pixel_size)
@@ -82,9 +117,9 @@ fn shrink_image(edit connection: listener.Connection, request: Request) {
         == 1
           + rows_owed(request.versions, y).size
           + rows_finished_by(request.versions[..at], y).size
+      invariant Shrinker.add_row.calls.size == let_others_run.calls.size
 
-      // The widest row takes long enough, in many sizes, to hold up other clients.
-      if not tasks.yield_now() { fail listener.EndReason.draining }
+      let_others_run()
       proof the_next_reply(request, y, at)
       proof covered_rows_are_given(shrinkers[at])
       output = shrinkers[at].add_row(row)
@@ -96,10 +131,23 @@ fn shrink_image(edit connection: listener.Connection, request: Request) {
   connection.send(protocol.done_line)
 }
 
+// The widest row takes long enough, in many sizes, to hold up other clients.
+fn let_others_run() {
+  if not tasks.yield_now() { fail listener.EndReason.draining }
+}
+
 // This reads in pieces, because a large `read_exact` that's cut short leaves no way to reply.
 fn read_row(edit connection: listener.Connection, edit row: List<u8>, size: Size) {
   claim if succeeds {
     row.size == size and connection.consumed == old connection.consumed + row
+  }
+
+  claim fails == (listener.Connection.flush failed or listener.Connection.read_some failed)
+  claim never uses network except [listener.Connection.flush, listener.Connection.read_some]
+
+  // Finished rows go out before any more is taken from the socket.
+  claim before listener.Connection.read_some(now, _) {
+    now.buffered_size() > 0 or listener.Connection.flush returned _
   }
 
   row.clear()
@@ -116,6 +164,9 @@ fn read_row(edit connection: listener.Connection, edit row: List<u8>, size: Size
 
 // The listener calls this whenever a connection ends, unless handle_connection returned normally.
 pub fn send_goodbye(socket: net.Conn, reason: listener.EndReason) {
+  // A connection that was cut off may be partway through a row, so it's sent nothing more.
+  claim if reason is :stopped(_) | :aborted { Net.write never called }
+
   refusal: Refusal = match reason {
     :full => :busy
     :idle => :timed_out
