@@ -2,6 +2,8 @@
 //
 // Crops and shrinks raw images to several sizes at once, row by row. README.md has the protocol.
 
+must only panic explicitly
+
 import cli
 import cores
 import net

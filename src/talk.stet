@@ -4,6 +4,7 @@ part proofs/talk
 import net
 import tasks
 import server/listener
+import ./geometry { max_side }
 import ./ideal_reply { replies_owed, rows_covered, rows_finished_by, rows_owed, rows_read, spells }
 import ./pixel { pixel_size }
 import ./protocol { Refusal, Request, Version }
@@ -138,6 +139,7 @@ fn let_others_run() {
 
 // This reads in pieces, because a large `read_exact` that's cut short leaves no way to reply.
 fn read_row(edit connection: listener.Connection, edit row: List<u8>, size: Size) {
+  require size <= max_side * pixel_size
   claim if succeeds {
     row.size == size and connection.consumed == old connection.consumed + row
   }
