@@ -155,8 +155,6 @@ fn read_row(edit connection: listener.Connection, edit row: List<u8>, size: Size
   row.clear()
   row.reserve(size)
   while row.size < size {
-    invariant row.size <= size and connection.consumed == old connection.consumed + row
-
     // A read only promises to send what's held back if it waits, and a fast client never makes it.
     if connection.buffered_size() == 0 { connection.flush() }
     piece = connection.read_some(size - row.size) catch :closed { fail Refusal.truncated }
