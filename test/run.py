@@ -9,7 +9,7 @@ import socket
 import subprocess
 import time
 from concurrent.futures import ThreadPoolExecutor
-from contextlib import ExitStack, contextmanager
+from contextlib import ExitStack, contextmanager, suppress
 
 PORT = int(os.environ["PORT"])
 
@@ -20,7 +20,7 @@ def running_server(**settings):
     with subprocess.Popen(command, stdout=subprocess.PIPE, env=os.environ | settings) as server:
         try:
             assert server.stdout.readline().startswith(b"listening on ")
-            yield
+            yield server
         finally:
             server.terminate()
 
@@ -202,6 +202,43 @@ def a_full_server_says_busy_and_serves_those_it_let_in():
     raise AssertionError("the server stayed full")
 
 
+SHUTTING_DOWN = b"error shutting_down the server is stopping, so try again later\n"
+
+
+def is_told_of_the_shutdown(connection):
+    """Reads the rows of a version that's one pixel wide, to the end. Returns false for a reset."""
+    replies = bytearray()
+    with suppress(ConnectionResetError):
+        while piece := connection.recv(1 << 16):
+            replies += piece
+
+    rows = b"".join(b"row edge %d 4\n\0\0\0\0" % y for y in range(replies.count(b"row ") + 1))
+    assert rows.startswith(replies.removesuffix(SHUTTING_DOWN)), replies[-200:]
+    return replies.endswith(b"\0\0\0\0" + SHUTTING_DOWN)
+
+
+def clients_whose_rows_are_being_shrunk_are_told_of_a_shutdown(server):
+    # Each source row finishes a row of `edge`, and then the server is busy with the dots.
+    dots = DOTS.split(maxsplit=1)[1]
+    promised_dots = PROMISED_DOTS.split(maxsplit=1)[1]
+    with ExitStack() as stack, ThreadPoolExecutor(24) as pool:
+        clients = [stack.enter_context(connect()) for _ in range(12)]
+        for client in clients:
+            client.sendall(f"shrink 10000x1000000 edge=fill:1x1000000 {dots}\n".encode())
+            expect_reply(client, f"ok edge=1x1000000 {promised_dots}\n".encode())
+
+        for client in clients:
+            pool.submit(send_rows, client, bytes(40_000), 1_000_000)
+
+        endings = pool.map(is_told_of_the_shutdown, clients)
+        server.terminate()
+        server.wait()
+
+        # Time runs out during a send for about one client in 50, which is rightly reset.
+        told = sum(endings)
+        assert told >= 8, f"only {told} of 12 clients were told"
+
+
 with running_server():
     a_scan_far_larger_than_a_connection_may_hold()
     the_widest_image_in_the_most_and_the_widest_sizes()
@@ -215,3 +252,6 @@ with running_server(STET_CORES="1"):
 
 with running_server(STET_CORES="1", STET_MEMORY="256M"):
     a_full_server_says_busy_and_serves_those_it_let_in()
+
+with running_server() as server:
+    clients_whose_rows_are_being_shrunk_are_told_of_a_shutdown(server)
