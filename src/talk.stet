@@ -85,6 +85,17 @@ fn shrink_image(edit connection: listener.Connection, request: Request) {
   claim fails == (listener.Connection.send failed or read_row failed or let_others_run failed)
   claim never uses network except [listener.Connection.send, read_row]
 
+  // If it gives up on a connection that still works, every reply has gone out and is marked as
+  // whole, so the listener can tell the client why.
+  claim if fails
+      and listener.Connection.send never failed
+      and listener.Connection.flush never failed
+      and read_row never failed {
+    after listener.Connection.send returned _ {
+      listener.Connection.flush returned _ and listener.Connection.mark_idle called
+    }
+  }
+
   // Other clients and a shutdown get their turn before each version of each row.
   claim before Shrinker.add_row { Shrinker.add_row.calls.size < let_others_run.calls.size }
 
