@@ -21,6 +21,6 @@
 - An area that's so faint that its alpha rounds to 0 still takes its color from its visible pixels.
 - Versions that finish a row at the same source row send them in the order that they were asked for.
 - The rows that a `fill` crops away still have to be sent, and `done` waits for them.
-- An `error` line never lands inside a row. If a shutdown or a client that doesn't read stops the server partway through its replies, the connection is reset with no `error`.
+- An `error` line never lands inside a row. If a shutdown or a client that doesn't read stops the server while it's sending, the connection is reset with no `error`.
 - Labels are case-sensitive, and the words of a request may be separated by any run of spaces.
 - A connection that begins as HTTP or TLS does is closed with no reply.

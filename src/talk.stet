@@ -13,6 +13,9 @@ import ./shrinker { Shrinker }
 // The largest request holds a 4 MB source row, 6.4 MB of sums, and a finished row to send.
 const max_request_memory = 16 << 20
 
+// This comes out of the 0.6 s that a shutdown keeps for last messages.
+const last_flush_timeout = 200ms
+
 pub const options: listener.Options = listener.Options {
   shutdown_timeout: 4s,
   limits: tasks.Limits { cpu: :per_slice(10s), memory: 2 * max_request_memory },
@@ -83,7 +86,7 @@ fn shrink_image(edit connection: listener.Connection, request: Request) {
   // Nothing follows a reply that failed, and it only gives up if the connection ends.
   claim before listener.Connection.send { listener.Connection.send never failed }
   claim fails == (listener.Connection.send failed or read_row failed or let_others_run failed)
-  claim never uses network except [listener.Connection.send, read_row]
+  claim never uses network except [listener.Connection.send, listener.Connection.flush, read_row]
 
   // If it gives up on a connection that still works, every reply has gone out and is marked as
   // whole, so the listener can tell the client why.
@@ -131,7 +134,7 @@ fn shrink_image(edit connection: listener.Connection, request: Request) {
           + rows_finished_by(request.versions[..at], y).size
       invariant Shrinker.add_row.calls.size == let_others_run.calls.size
 
-      let_others_run()
+      let_others_run(edit connection)
       proof the_next_reply(request, y, at)
       proof covered_rows_are_given(shrinkers[at])
       output = shrinkers[at].add_row(row)
@@ -144,8 +147,18 @@ fn shrink_image(edit connection: listener.Connection, request: Request) {
 }
 
 // The widest row takes long enough, in many sizes, to hold up other clients.
-fn let_others_run() {
-  if not tasks.yield_now() { fail listener.EndReason.draining }
+fn let_others_run(edit connection: listener.Connection) {
+  claim connection.consumed == old connection.consumed
+  claim if fails and listener.Connection.flush never failed {
+    listener.Connection.flush returned _ and listener.Connection.mark_idle called
+  }
+
+  if tasks.yield_now() { return }
+
+  // A shutdown's time is up. The listener resets a client that seems to be partway through a reply.
+  tasks.uncanceled(last_flush_timeout, () => connection.flush())
+  connection.mark_idle()
+  fail listener.EndReason.draining
 }
 
 // This reads in pieces, because a large `read_exact` that's cut short leaves no way to reply.
