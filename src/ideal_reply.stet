@@ -70,6 +70,11 @@ pub spec fn row_heading(label: Label, y: Int, size: Int) -> [u8] {
   "row {label} {y} {size}\n".bytes
 }
 
+// This may come in place of any reply, and no part of it can be taken for one.
+pub spec fn is_error_line(bytes: [u8]) -> Bool {
+  bytes.starts_with("error ") and bytes.find('\n') == some(bytes.size - 1)
+}
+
 spec fn rows_labeled(replies: [Reply], label: Label) -> [Reply] {
   replies.filter(reply => reply is :row(version, _) and version.label == label)
 }

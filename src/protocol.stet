@@ -1,6 +1,6 @@
 // The words on the wire, which README.md describes.
 import ./geometry { Dimensions, Mode, Plan, Side, max_side }
-import ./ideal_reply { promised_sizes, row_heading }
+import ./ideal_reply { is_error_line, promised_sizes, row_heading }
 import ./shrinker { Row }
 
 pub const max_line_size = 4096
@@ -125,4 +125,8 @@ pub fn row_frame(label: Label, row: Row) -> List<u8> {
 
 pub const done_line = "done\n"
 
-pub fn error_line(refusal: Refusal) -> Text { "error {refusal.name} {explain(refusal)}\n" }
+pub fn error_line(refusal: Refusal) -> Text {
+  claim is_error_line(result)
+
+  "error {refusal.name} {explain(refusal)}\n"
+}

@@ -5,7 +5,9 @@ import net
 import tasks
 import server/listener
 import ./geometry { max_side }
-import ./ideal_reply { replies_owed, rows_covered, rows_finished_by, rows_owed, rows_read, spells }
+import ./ideal_reply {
+  is_error_line, replies_owed, rows_covered, rows_finished_by, rows_owed, rows_read, spells,
+}
 import ./pixel { pixel_size }
 import ./protocol { Refusal, Request, Version }
 import ./shrinker { Shrinker }
@@ -58,6 +60,9 @@ pub fn handle_connection(edit connection: listener.Connection) {
 }
 
 fn refuse(edit connection: listener.Connection, refusal: Refusal) {
+  claim before listener.Connection.send(_, bytes) { is_error_line(bytes) }
+  claim never uses network except [listener.Connection.send]
+
   connection.send(protocol.error_line(refusal))
 }
 
@@ -190,6 +195,8 @@ fn read_row(edit connection: listener.Connection, edit row: List<u8>, size: Size
 pub fn send_goodbye(socket: net.Conn, reason: listener.EndReason) {
   // A connection that was cut off may be partway through a row, so it's sent nothing more.
   claim if reason is :stopped(_) | :aborted { Net.write never called }
+  claim before Net.write(_, bytes) { is_error_line(bytes) and Net.write never called }
+  claim never uses network except [Net.write]
 
   refusal: Refusal = match reason {
     :full => :busy
