@@ -42,6 +42,32 @@ test "the versions may be 100,000 pixels wide in all" {
   expect answer("shrink 200000x1 a=fit:99999x1 b=fit:2x1") == "too_wide"
 }
 
+type LabelSize = Int where 1 <= it <= 32
+
+// Labels may be alike up to their last character.
+fn label_for(at: Size, size: LabelSize) -> Text { "azAZ09-_".repeat(4)[..size - 1] + "{at}" }
+
+test "a request of any size is read as it was written" (
+  source: Dimensions,
+  sizes: [(LabelSize, Mode, Dimensions); 3],
+) {
+  var line = "shrink {source.width}x{source.height}", expected = List<Version>(), total_width = 0
+  for at, (label_size, mode, box) in sizes {
+    label = label_for(at, label_size)
+    line.add(" {label}={mode.name}:{box.width}x{box.height}")
+    plan = geometry.plan(source, mode, box)
+    expected.push(Version { label, plan })
+    total_width += plan.across.count
+  }
+
+  if total_width > 100_000 {
+    expect answer(line) == "too_wide"
+  } else {
+    request = parse_request(line)
+    expect request.source == source and request.versions == expected
+  }
+}
+
 test "any line gets a one-line answer" (size: Text) {
   expect answer("shrink 40x30 {size}").lines().size == 1
 }
