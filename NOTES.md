@@ -5,6 +5,8 @@
 - **What color is an area that's fully transparent?** A solid color has to stay "exactly that color", even if its alpha is 0. So such an area keeps the average of its hidden colors, with alpha 0. Shrinking doesn't scrub what's hidden there.
 - **Should the average be in linear light?** The spec names no color space, so the bytes are averaged as they are. Fine black and white stripes come out as 128, and not as sRGB's 188.
 - **Which raw formats?** The spec names none. There is one: 8-bit RGBA, not premultiplied.
+- **May a client that sends almost nothing keep its place in a full server?** Today it may, for good, if it finishes a row or an image every minute. With `STET_MEMORY=256M`, eight clients that each send four bytes a minute keep everyone else `busy`. Dropping idle clients when the server is full would help against an oversized pool. Only a minimum rate would stop a hostile client, and it would also cut off a slow scanner.
+- **Who should wait when the cores are overloaded?** Today new clients wait in line. On one core with 40 heavy scans, a small image usually takes 0.3 s, but can take 10 s. With `queues_new_callers: false` in the listener's options, every one takes about 1.6 s.
 
 ## Rules that must always hold
 1. Each version has exactly the dimensions that I was promised at the start: every row once, in order, at its full width, under its own label.
@@ -22,5 +24,7 @@
 - Versions that finish a row at the same source row send them in the order that they were asked for.
 - The rows that a `fill` crops away still have to be sent, and `done` waits for them.
 - An `error` line never lands inside a row. If a shutdown or a client that doesn't read stops the server while it's sending, the connection is reset with no `error`.
-- Labels are case-sensitive, and the words of a request may be separated by any run of spaces.
+- A full server makes room for a new client by dropping one that hasn't sent a whole request line in its first five seconds, or one that has taken over a minute to send 16 KB of an image and has had no row back in that time.
+- A client that stops sending partway through a request's line is closed with no `error`.
+- Labels are case-sensitive, and the words of a request may be separated by any run of spaces or tabs.
 - A connection that begins as HTTP or TLS does is closed with no reply.
