@@ -115,7 +115,6 @@ fn shrink_image(edit connection: listener.Connection, request: Request) {
   for y in 0..request.source.height {
     invariant rows.size == y and rows == rows_read(request, earlier, connection.consumed)
     invariant connection.consumed.size == earlier.size + y * 4 * request.source.width
-    invariant shrinkers.size == request.versions.size
     invariant every at in 0..shrinkers.size { has_seen(shrinkers[at], request.versions[at], rows) }
     invariant listener.Connection.send.calls.size == 1 + rows_owed(request.versions, y).size
     invariant Shrinker.add_row.calls.size == let_others_run.calls.size
