@@ -2,7 +2,7 @@
 //
 // Crops and shrinks raw images to several sizes at once, row by row. README.md has the protocol.
 
-must only panic explicitly
+must not panic
 
 import cli
 import cores
