@@ -152,6 +152,16 @@ test "a refusal says why, and closes the connection" with scenarios {
   })
 }
 
+test "a request's line may have 4,096 bytes, not counting its ending" with scenarios {
+  ending = each("\n", "\r\n")
+  request = "shrink 1x1 v=fit:1x1"
+  with_server(() => {
+    expect send("a", request.pad_start(4096) + ending) == "ok v=1x1\n"
+    expect send("b", request.pad_start(4097) + ending)
+      == "error line_too_long a request is at most 4096 bytes\n"
+  })
+}
+
 test "a connection that begins as HTTP or TLS does is closed with no reply" with scenarios {
   with_server(() => {
     http = write_bytes("a", "POST / HTTP/1.1\r\nHost: a\r\n\r\nshrink 1x1 v=fit:1x1\nRGBA", 1s)
