@@ -7,6 +7,8 @@
 - **Which raw formats?** The spec names none. There is one: 8-bit RGBA, not premultiplied.
 - **May a client that sends almost nothing keep its place in a full server?** Today it may, for good, if it finishes a row or an image every minute. With `STET_MEMORY=256M`, eight clients that each send four bytes a minute keep everyone else `busy`. Dropping idle clients when the server is full would help against an oversized pool. Only a minimum rate would stop a hostile client, and it would also cut off a slow scanner.
 - **Who should wait when the cores are overloaded?** Today new clients wait in line. On one core with 40 heavy scans, a small image usually takes 0.3 s, but can take 10 s. With `queues_new_callers: false` in the listener's options, every one takes about 1.6 s.
+- **Should a client be able to send its whole image before it reads?** Today that only works for about 300 KB of replies, depending on the network's buffers. A 4000x3000 image gets through with `fit:300x300`, but with `fit:400x400` both sides wait, until the server resets the connection after a minute. Holding a few MB of replies for each client would cover ordinary thumbnails, but fewer clients would fit, and larger versions would still stall.
+- **May a shutdown take longer, so that every client that's reading is told of it?** Today the server exits within 4 s, and resets a client if time runs out during a send, even one that isn't waiting. That was a quarter to a half of the clients that streamed 4000-pixel rows at full speed into a 1600-pixel version, and it can be all of them. With each row's send in `as_cleanup`, all were told, but one client that had stopped reading held up the exit for 8.5 s.
 
 ## Rules that must always hold
 1. Each version has exactly the dimensions that I was promised at the start: every row once, in order, at its full width, under its own label.

@@ -234,7 +234,8 @@ def clients_whose_rows_are_being_shrunk_are_told_of_a_shutdown(server):
         server.terminate()
         server.wait()
 
-        # Time runs out during a send for about one client in 50, which is rightly reset.
+        # A client is reset if time runs out during a send. With rows of this width, that's about
+        # one in 50. With narrower ones, it can be every client.
         told = sum(endings)
         assert told >= 8, f"only {told} of 12 clients were told"
 
