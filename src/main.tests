@@ -264,3 +264,43 @@ test "a shutdown resets a client rather than put an error inside its row" with s
     expect client.received.size > 50_000 and client.owed.starts_with(client.received)
   })
 }
+
+fn with_server_for_one(scenario: fn()) { scenarios.run(serve_one, scenario) }
+
+fn serve_one() -> u8 {
+  has_listened = listener.serve(
+    "127.0.0.1",
+    8090,
+    listener.Options { ..talk.options, max_connections: 1 },
+    _ => {},
+    connection => talk.handle_connection(edit connection),
+    talk.send_goodbye,
+  )
+  if has_listened { 0 } else { 1 }
+}
+
+const busy = "error busy the server is full, so try again later\n"
+
+test "a slow scanner keeps its place in a full server while it gets rows" with scenarios {
+  with_server_for_one(() => {
+    expect send("slow", "shrink 1x9 v=fit:1x9\n") == "ok v=1x9\n"
+    for y in 0..8 {
+      wait(50s)
+      expect send("new-{y}", "shrink 1x1 v=fit:1x1\n") == busy
+      expect send("slow", grays([7])) == frame("row v {y} 4", [7])
+    }
+  })
+}
+
+test "a slow scanner that gets no rows loses its place in a full server" with scenarios {
+  with_server_for_one(() => {
+    expect send("slow", "shrink 1x9 v=fit:1x1\n") == "ok v=1x1\n"
+    for _ in 0..3 {
+      wait(50s)
+      expect send("slow", grays([7])) == ""
+    }
+
+    expect send("new", "shrink 1x1 v=fit:1x1\n") == "ok v=1x1\n"
+    expect send("slow", "") == busy
+  })
+}
