@@ -39,7 +39,7 @@ def expect_reply(connection, expected):
     reply = b""
     while len(reply) < len(expected) and (piece := connection.recv(len(expected) - len(reply))):
         reply += piece
-    assert reply == expected, reply
+    assert reply == expected, reply[-200:]
 
 
 def send_rows(connection, row, height):
@@ -113,6 +113,93 @@ def an_image_that_ends_in_the_middle_of_a_large_row():
         connection.sendall(b"shrink 1000000x1 v=fit:1x1\n" + bytes(3_999_999))
         connection.shutdown(socket.SHUT_WR)
         assert replies.read() == b"ok v=1x1\nerror truncated the image ended before its last row\n"
+
+
+COLOR = bytes([16, 32, 48, 255])
+
+
+def solid_rows(label, width, ys):
+    return b"".join(f"row {label} {y} {4 * width}\n".encode() + COLOR * width for y in ys)
+
+
+def solid_reply(width, height):
+    return f"ok a={width}x{height}\n".encode() + solid_rows("a", width, range(height)) + b"done\n"
+
+
+def send_solid(connection, width, height, sizes, rows=None):
+    connection.sendall(f"shrink {width}x{height} {sizes}\n".encode())
+    send_rows(connection, COLOR * width, rows or height)
+
+
+def read_to_end(connection):
+    with connection.makefile("rb") as replies:
+        return replies.read()
+
+
+def a_client_sends_its_whole_image_before_it_reads():
+    with connect() as connection:
+        send_solid(connection, 4000, 3000, "a=fit:400x400")
+        assert len(solid_reply(400, 300)) == 484_408
+        expect_reply(connection, solid_reply(400, 300))
+
+
+def a_late_reader_gets_the_same_bytes_as_one_that_keeps_up():
+    def send_and_close(connection):
+        send_solid(connection, 8000, 6000, "page=fit:800x800 list=fit:200x200 tile=fill:128x128")
+        connection.shutdown(socket.SHUT_WR)
+
+    with connect() as late, connect() as prompt, ThreadPoolExecutor() as pool:
+        pool.submit(send_and_close, prompt)
+        prompt_reply = pool.submit(read_to_end, prompt)
+        send_and_close(late)
+        reply = read_to_end(late)
+        assert reply.startswith(b"ok page=800x600 list=200x150 tile=128x128\n"), reply[:80]
+        assert len(reply) == 2_120_779 and reply == prompt_reply.result()
+
+
+def a_late_reader_with_a_small_buffer_closes_its_sending_side():
+    with socket.socket() as connection:
+        connection.setsockopt(socket.SOL_SOCKET, socket.SO_RCVBUF, 4096)
+        connection.settimeout(60)
+        connection.connect(("127.0.0.1", PORT))
+        send_solid(connection, 6000, 6000, "a=fit:1000x1000")
+        connection.shutdown(socket.SHUT_WR)
+        reply = read_to_end(connection)
+        assert len(reply) == 4_014_910 and reply == solid_reply(1000, 1000)
+
+
+def a_refusal_comes_after_the_replies_to_earlier_images():
+    with connect() as connection:
+        for _ in range(2):
+            send_solid(connection, 4000, 3000, "a=fit:800x800")
+        connection.sendall(b"shrink 1x1 a=zoom:1x1\n")
+        reply = solid_reply(800, 600)
+        assert len(reply) == 1_928_908
+        assert read_to_end(connection) == 2 * reply + b"error bad_mode the mode is fit or fill\n"
+
+
+def a_client_pauses_its_sending_to_catch_up():
+    with connect() as connection:
+        send_solid(connection, 4000, 3000, "a=fit:800x800", rows=1500)
+        expect_reply(connection, b"ok a=800x600\n" + solid_rows("a", 800, range(300)))
+        send_rows(connection, COLOR * 4000, 1500)
+        expect_reply(connection, solid_rows("a", 800, range(300, 600)) + b"done\n")
+
+
+def a_late_reader_of_half_an_image_gets_its_rows_before_truncated():
+    with connect() as connection:
+        send_solid(connection, 4000, 3000, "a=fit:800x800", rows=1500)
+        connection.shutdown(socket.SHUT_WR)
+        truncated = b"error truncated the image ended before its last row\n"
+        rows = solid_rows("a", 800, range(300))
+        assert read_to_end(connection) == b"ok a=800x600\n" + rows + truncated
+
+
+def a_client_that_is_owed_over_4_mib_starts_to_read_while_it_sends():
+    with connect() as connection, connection.makefile("rb") as replies, ThreadPoolExecutor() as pool:
+        pool.submit(send_solid, connection, 4000, 3000, "a=fit:2000x2000")
+        time.sleep(5)
+        assert replies.read(12_022_910) == solid_reply(2000, 1500)
 
 
 TINY_IMAGE = b"shrink 1x1 v=fit:1x1\nRGBA"
@@ -246,6 +333,15 @@ with running_server():
     the_tallest_image()
     many_clients_beside_one_that_never_reads()
     an_image_that_ends_in_the_middle_of_a_large_row()
+
+with running_server():
+    a_client_sends_its_whole_image_before_it_reads()
+    a_late_reader_gets_the_same_bytes_as_one_that_keeps_up()
+    a_late_reader_with_a_small_buffer_closes_its_sending_side()
+    a_refusal_comes_after_the_replies_to_earlier_images()
+    a_client_pauses_its_sending_to_catch_up()
+    a_late_reader_of_half_an_image_gets_its_rows_before_truncated()
+    a_client_that_is_owed_over_4_mib_starts_to_read_while_it_sends()
 
 with running_server(STET_CORES="1"):
     a_client_that_never_makes_the_server_wait_gets_its_row()
