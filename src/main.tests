@@ -2,7 +2,7 @@
 import net
 import tasks
 import server/scenarios { checkpoint, close, send_sigterm, wait, write_bytes }
-import ./model { Job }
+import ./model { Job, Turn }
 
 fn with_server(scenario: fn()) {
   scenarios.run(main, settings: ["--listen", "127.0.0.1:8090"], scenario)
@@ -302,5 +302,111 @@ test "a slow scanner that gets no rows loses its place in a full server" with sc
 
     expect send("new", "shrink 1x1 v=fit:1x1\n") == "ok v=1x1\n"
     expect send("slow", "") == busy
+  })
+}
+
+// An image whose versions are all copies of it, so that its replies are large and easy to work out.
+data Scan { width: ScanWidth, kilobytes: ScanKilobytes, copies: Copies }
+
+type ScanWidth = Int where 50 <= it <= 20_000
+type ScanKilobytes = Int where 1 <= it <= 200
+type Copies = Int where 1 <= it <= 3
+
+fn Scan.turns(self) -> List<Turn> {
+  height = (1000 * @kilobytes).ceil_div(4 * @width)
+  size = "{@width}x{height}"
+  labels = ["a", "b", "c"].first_items(@copies)
+  var turns: List<Turn> = [
+    Turn {
+      sent: concat(["shrink {size} {labels.map(label => "{label}=fit:{size}").join(" ")}\n"]),
+      reply: concat(["ok {labels.map(label => "{label}={size}").join(" ")}\n"]),
+    },
+  ]
+  for y in 0..height {
+    row = List.filled_by(4 * @width, at => u8((at + 7 * y) % 251))
+    reply = labels.flat_map(label => concat(["row {label} {y} {row.size}\n", row]))
+    turns.push(Turn { sent: row, reply })
+  }
+
+  turns[height].reply.extend("done\n")
+  turns
+}
+
+// What a client does halfway through sending a line or a row.
+type Habit = sends_on | dawdles | takes_a_little | catches_up
+
+// How a client ends, once it has sent its images.
+type Finale = stays | closes | closes_mid_line | closes_mid_image | sends_a_long_line
+
+fn SlowClient.connect() -> SlowClient {
+  :ok(socket) = Net.connect("127.0.0.1", 8090) else panic("the server is listening")
+  SlowClient { socket, owed: [] }
+}
+
+// The server has to take these bytes in, though nothing is read meanwhile.
+fn SlowClient.send(self, bytes: [u8]) {
+  expect tasks.limit_waits(5s, () => Net.write(@socket, bytes)) is :sent
+}
+
+// Whatever is owed has to come without another byte being sent.
+fn SlowClient.read_up_to(edit self, size: Int) {
+  while @received.size < size {
+    most = size - @received.size
+    expect tasks.limit_waits(1s, () => Net.read(@socket, edit @received, most)) is :ok(_)
+  }
+}
+
+fn SlowClient.follow(edit self, habit: Habit) {
+  match habit {
+    :sends_on => {}
+    :dawdles => wait(55s)
+    :takes_a_little => @read_up_to(min(@received.size + 5000, @owed.size))
+    :catches_up => @read_up_to(@owed.size)
+  }
+}
+
+// Returns how the connection should end.
+fn SlowClient.end_with(edit self, finale: Finale) -> Ending {
+  match finale {
+    :stays => return :still_open
+    :closes => {}
+    :closes_mid_line => @send("shrink 1x")
+    :closes_mid_image => {
+      @send("shrink 1x1 v=fit:1x1\nRGB")
+      @owed.extend("ok v=1x1\nerror truncated the image ended before its last row\n")
+    }
+    :sends_a_long_line => {
+      @send("x".repeat(200_000))
+      @owed.extend("error line_too_long a request is at most 4096 bytes\n")
+      return :closed
+    }
+  }
+
+  Net.shutdown(@socket)
+  :closed
+}
+
+test "a client that's owed under 4 MiB gets the same bytes whenever it reads" (
+  scans: [Scan; 2],
+  habits: [(u8, Habit); 4],
+  finale: Finale,
+) with scenarios {
+  turns = scans.flat_map(scan => scan.turns())
+  with_server(() => {
+    var client = SlowClient.connect()
+    for at, turn in turns {
+      half = turn.sent.size / 2
+      client.send(turn.sent[..half])
+      if habits.first_where(((when, _)) => when % turns.size == at) is some((_, habit)) {
+        client.follow(habit)
+      }
+
+      client.send(turn.sent[half..])
+      client.owed.extend(turn.reply)
+    }
+
+    ending = client.end_with(finale)
+    expect client.read(0s) == ending
+    expect client.received == client.owed
   })
 }
