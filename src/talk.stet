@@ -11,12 +11,10 @@ import ./ideal_reply {
 import ./pixel { pixel_size }
 import ./protocol { Refusal, Request, Version }
 import ./shrinker { Shrinker }
+import ./wire { Wire }
 
 // The largest request holds a 4 MB source row, 6.4 MB of sums, and a finished row to send.
 const max_request_memory = 16 << 20
-
-// This comes out of the 0.6 s that a shutdown keeps for last messages.
-const last_flush_timeout = 200ms
 
 pub const options: listener.Options = listener.Options {
   shutdown_timeout: 4s,
@@ -26,89 +24,98 @@ pub const options: listener.Options = listener.Options {
 }
 
 pub fn handle_connection(edit connection: listener.Connection) {
-  // An image is shrunk as the line before it asks, and each line gets one answer.
-  claim before shrink_image(_, request) {
-    last protocol.parse_request returned parsed
-      and parsed == request
-      and shrink_image.calls.size + 1 == listener.Connection.read_line.calls.size
+  // Unless the connection is cut off, every reply has been written when the listener takes over.
+  claim fails :aborted or Wire.finish returned _
+  claim before answer_requests { answer_requests never called and Wire.finish never called }
+  claim Wire.new.calls.size == 1
+  claim never uses network except [answer_requests, Wire.finish]
+
+  var wire = Wire()
+  answer_requests(edit connection, edit wire) catch reason {
+    if reason is not :aborted { wire.finish(connection.socket) }
+    fail reason
   }
 
-  claim before protocol.parse_request(line) { last listener.Connection.read_line returned line }
+  wire.finish(connection.socket)
+}
+
+// This only returns after a refusal.
+fn answer_requests(edit connection: listener.Connection, edit wire: Wire) {
+  // An image is shrunk as the line before it asks, and each line gets one answer.
+  claim before shrink_image(_, _, request) {
+    last protocol.parse_request returned parsed
+      and parsed == request
+      and shrink_image.calls.size + 1 == Wire.read_line.calls.size
+  }
+
+  claim before protocol.parse_request(line) { last Wire.read_line returned line }
 
   // After an image fails, its pixels are never taken for a request.
-  claim before listener.Connection.read_line {
-    shrink_image never failed
-      and shrink_image.calls.size == listener.Connection.read_line.calls.size
+  claim before Wire.read_line {
+    refuse never called
+      and shrink_image never failed
+      and shrink_image.calls.size == Wire.read_line.calls.size
   }
 
   // Apart from images, all that's sent is one refusal, which comes last.
   claim before refuse {
-    refuse never called and (protocol.parse_request failed or shrink_image failed)
+    refuse never called
+      and (Wire.read_line failed :too_long or protocol.parse_request failed or shrink_image failed)
   }
 
-  claim never uses network except [listener.Connection.read_line, shrink_image, refuse]
+  claim never uses network except [Wire.read_line, shrink_image, refuse]
 
   loop {
-    connection.mark_idle()  // A shutdown doesn't wait for a connection that is between requests.
-    line = connection.read_line(protocol.max_line_size)
+    line = wire.read_line(edit connection, protocol.max_line_size) catch :too_long {
+      return refuse(connection, edit wire, :line_too_long)
+    }
 
     // A refusal closes the connection, since the bytes that follow may be pixels.
-    shrink_image(edit connection, protocol.parse_request(line)) catch Refusal(refusal) {
-      return refuse(edit connection, refusal)
+    shrink_image(edit connection, edit wire, protocol.parse_request(line)) catch Refusal(refusal) {
+      return refuse(connection, edit wire, refusal)
     }
   }
 }
 
-fn refuse(edit connection: listener.Connection, refusal: Refusal) {
-  claim before listener.Connection.send(_, bytes) { is_error_line(bytes) }
-  claim never uses network except [listener.Connection.send]
+fn refuse(connection: listener.Connection, edit wire: Wire, refusal: Refusal) {
+  claim before Wire.send(_, _, bytes) { is_error_line(bytes) }
+  claim never uses network except [Wire.send]
 
-  connection.send(protocol.error_line(refusal))
+  wire.send(connection, protocol.error_line(refusal))
 }
 
-fn shrink_image(edit connection: listener.Connection, request: Request) {
+fn shrink_image(edit connection: listener.Connection, edit wire: Wire, request: Request) {
   // Whatever is sent is the next reply that's owed for the bytes that have been read.
-  claim before listener.Connection.send(now, bytes) {
+  claim before Wire.send(_, now, bytes) {
     rows = rows_read(request, old connection.consumed, now.consumed)
-    replies_owed(request, rows.size).get(listener.Connection.send.calls.size) is some(reply)
+    replies_owed(request, rows.size).get(Wire.send.calls.size) is some(reply)
       and spells(bytes, reply, request, rows)
   }
 
   // No reply waits for a later source row.
-  claim before read_row(now, _, size) {
+  claim before read_row(now, _, _, size) {
     rows = rows_read(request, old connection.consumed, now.consumed)
     size == 4 * request.source.width
-      and listener.Connection.send.calls.size == replies_owed(request, rows.size).size
+      and Wire.send.calls.size == replies_owed(request, rows.size).size
   }
 
   // In the end, it has read just this image, and sent all of its replies.
   claim if succeeds {
     connection.consumed.size
         == old connection.consumed.size + 4 * request.source.width * request.source.height
-      and listener.Connection.send.calls.size == replies_owed(request, request.source.height).size
+      and Wire.send.calls.size == replies_owed(request, request.source.height).size
   }
 
   // Nothing follows a reply that failed, and it only gives up if the connection ends.
-  claim before listener.Connection.send { listener.Connection.send never failed }
-  claim fails == (listener.Connection.send failed or read_row failed or let_others_run failed)
-  claim never uses network except [listener.Connection.send, listener.Connection.flush, read_row]
-
-  // If it gives up on a connection that still works, every reply has gone out and is marked as
-  // whole, so the listener can tell the client why.
-  claim if fails
-      and listener.Connection.send never failed
-      and listener.Connection.flush never failed
-      and read_row never failed {
-    after listener.Connection.send returned _ {
-      listener.Connection.flush returned _ and listener.Connection.mark_idle called
-    }
-  }
+  claim before Wire.send { Wire.send never failed }
+  claim fails == (Wire.send failed or read_row failed or let_others_run failed)
+  claim never uses network except [Wire.send, read_row]
 
   // Other clients and a shutdown get their turn before each version of each row.
   claim before Shrinker.add_row { Shrinker.add_row.calls.size < let_others_run.calls.size }
 
   spec earlier = connection.consumed
-  connection.send(protocol.promise_line(request))
+  wire.send(connection, protocol.promise_line(request))
 
   var shrinkers = request.versions.map(version => Shrinker(version.plan)), row = List<u8>()
   spec var rows = List<List<u8>>()
@@ -116,11 +123,11 @@ fn shrink_image(edit connection: listener.Connection, request: Request) {
     invariant rows.size == y and rows == rows_read(request, earlier, connection.consumed)
     invariant connection.consumed.size == earlier.size + y * 4 * request.source.width
     invariant every at in 0..shrinkers.size { has_seen(shrinkers[at], request.versions[at], rows) }
-    invariant listener.Connection.send.calls.size == 1 + rows_owed(request.versions, y).size
+    invariant Wire.send.calls.size == 1 + rows_owed(request.versions, y).size
     invariant Shrinker.add_row.calls.size == let_others_run.calls.size
 
     spec consumed = connection.consumed
-    read_row(edit connection, edit row, request.source.width * pixel_size)
+    read_row(edit connection, edit wire, edit row, request.source.width * pixel_size)
     proof reading_a_row(request, earlier, consumed, row, y)
     spec above = rows
     spec rows = rows + [row]
@@ -132,60 +139,49 @@ fn shrink_image(edit connection: listener.Connection, request: Request) {
         has_seen(shrinkers[later], request.versions[later], above)
       }
 
-      invariant listener.Connection.send.calls.size
+      invariant Wire.send.calls.size
         == 1
           + rows_owed(request.versions, y).size
           + rows_finished_by(request.versions[..at], y).size
       invariant Shrinker.add_row.calls.size == let_others_run.calls.size
 
-      let_others_run(edit connection)
+      let_others_run()
       proof the_next_reply(request, y, at)
       proof covered_rows_are_given(shrinkers[at])
       output = shrinkers[at].add_row(row)
       proof covered_rows_are_given(shrinkers[at])
-      if output is some(finished) { connection.send(protocol.row_frame(version.label, finished)) }
+      if output is some(finished) {
+        wire.send(connection, protocol.row_frame(version.label, finished))
+        wire.note_row_sent()
+      }
     }
   }
 
-  connection.send(protocol.done_line)
+  wire.send(connection, protocol.done_line)
 }
 
 // The widest row takes long enough, in many sizes, to hold up other clients.
-fn let_others_run(edit connection: listener.Connection) {
-  claim connection.consumed == old connection.consumed
-  claim if fails and listener.Connection.flush never failed {
-    listener.Connection.flush returned _ and listener.Connection.mark_idle called
-  }
-
-  if tasks.yield_now() { return }
-
-  // A shutdown's time is up. The listener resets a client that seems to be partway through a reply.
-  tasks.uncanceled(last_flush_timeout, () => connection.flush())
-  connection.mark_idle()
-  fail listener.EndReason.draining
+fn let_others_run() {
+  if not tasks.yield_now() { fail listener.EndReason.draining }
 }
 
 // This reads in pieces, because a large `read_exact` that's cut short leaves no way to reply.
-fn read_row(edit connection: listener.Connection, edit row: List<u8>, size: Size) {
+fn read_row(edit connection: listener.Connection, edit wire: Wire, edit row: List<u8>, size: Size) {
   require size <= max_side * pixel_size
   claim if succeeds {
     row.size == size and connection.consumed == old connection.consumed + row
   }
 
-  claim fails == (listener.Connection.flush failed or listener.Connection.read_some failed)
-  claim never uses network except [listener.Connection.flush, listener.Connection.read_some]
-
-  // Finished rows go out before any more is taken from the socket.
-  claim before listener.Connection.read_some(now, _) {
-    now.buffered_size() > 0 or listener.Connection.flush returned _
-  }
+  claim fails == Wire.read_some failed
+  claim never uses network except [Wire.read_some]
 
   row.clear()
   row.reserve(size)
   while row.size < size {
-    // A read only promises to send what's held back if it waits, and a fast client never makes it.
-    if connection.buffered_size() == 0 { connection.flush() }
-    piece = connection.read_some(size - row.size) catch :closed { fail Refusal.truncated }
+    piece = wire.read_some(edit connection, size - row.size) catch :closed {
+      fail Refusal.truncated
+    }
+
     row.extend(piece)
   }
 }
