@@ -336,7 +336,13 @@ fn Scan.turns(self) -> List<Turn> {
 type Habit = sends_on | dawdles | takes_a_little | catches_up
 
 // How a client ends, once it has sent its images.
-type Finale = stays | closes | closes_mid_line | closes_mid_image | sends_a_long_line
+type Finale =
+  | stays
+  | closes
+  | closes_mid_line
+  | closes_mid_image
+  | sends_a_long_line
+  | sends_a_refused_scan
 
 fn SlowClient.connect() -> SlowClient {
   :ok(socket) = Net.connect("127.0.0.1", 8090) else panic("the server is listening")
@@ -380,6 +386,16 @@ fn SlowClient.end_with(edit self, finale: Finale) -> Ending {
       @owed.extend("error line_too_long a request is at most 4096 bytes\n")
       return :closed
     }
+    :sends_a_refused_scan => {
+      @send("shrink 25000x3 v=zoom:1x1\n")
+      for _ in 0..3 {
+        wait(4s)
+        @send(List.filled(100_000, u8(7)))
+      }
+
+      @owed.extend("error bad_mode the mode is fit or fill\n")
+      return :closed
+    }
   }
 
   Net.shutdown(@socket)
@@ -389,8 +405,8 @@ fn SlowClient.end_with(edit self, finale: Finale) -> Ending {
 test "a client that's owed under 4 MiB gets the same bytes whenever it reads" (
   scans: [Scan; 2],
   habits: [(u8, Habit); 4],
-  finale: Finale,
 ) with scenarios {
+  finale = each(Finale.all)
   turns = scans.flat_map(scan => scan.turns())
   with_server(() => {
     var client = SlowClient.connect()
@@ -406,6 +422,20 @@ test "a client that's owed under 4 MiB gets the same bytes whenever it reads" (
     }
 
     ending = client.end_with(finale)
+    expect client.read(0s) == ending
+    expect client.received == client.owed
+  })
+}
+
+test "a client whose second image is refused can send all of it before it reads" with scenarios {
+  with_server(() => {
+    var client = SlowClient.connect()
+    for turn in (Scan { width: 1000, kilobytes: each(4, 200), copies: 1 }).turns() {
+      client.send(turn.sent)
+      client.owed.extend(turn.reply)
+    }
+
+    ending = client.end_with(:sends_a_refused_scan)
     expect client.read(0s) == ending
     expect client.received == client.owed
   })
