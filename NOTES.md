@@ -29,5 +29,6 @@ None.
 - A client that sends very little keeps its place in a full server, if it gets a row or finishes an image every minute. Callers are trusted, and slow scanners matter.
 - A full server makes room for a new client by dropping one that hasn't sent a whole request line in its first five seconds, or one that has taken over a minute to send 16 KB of an image and has had no row back in that time.
 - A client that stops sending partway through a request's line is closed with no `error`.
+- After a refusal, what a client still sends is thrown away. If it has been sent any rows, that goes on until it closes or is silent for a minute. Otherwise it has eight seconds.
 - Labels are case-sensitive, and the words of a request may be separated by any run of spaces or tabs.
 - A connection that begins as HTTP or TLS does is closed with no reply.

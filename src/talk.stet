@@ -27,8 +27,9 @@ pub fn handle_connection(edit connection: listener.Connection) {
   // Unless the connection is cut off, every reply has been written when the listener takes over.
   claim fails :aborted or Wire.finish returned _
   claim before answer_requests { answer_requests never called and Wire.finish never called }
+  claim before Wire.linger { Wire.finish returned _ }
   claim Wire.new.calls.size == 1
-  claim never uses network except [answer_requests, Wire.finish]
+  claim never uses network except [answer_requests, Wire.finish, Wire.linger]
 
   var wire = Wire()
   answer_requests(edit connection, edit wire) catch reason {
@@ -37,6 +38,7 @@ pub fn handle_connection(edit connection: listener.Connection) {
   }
 
   wire.finish(connection.socket)
+  wire.linger(edit connection)
 }
 
 // This only returns after a refusal.

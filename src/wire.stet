@@ -137,6 +137,19 @@ fn Wire.flush_all(edit self, socket: net.Conn) {
   }
 }
 
+// Closing while a client is still sending would reset it, and lose the rows that it has yet to
+// read. The listener only reads on for a few seconds, which isn't enough for a slow scan.
+pub fn Wire.linger(self, edit connection: Connection) {
+  claim never uses network except [Net.shutdown, Connection.read_some]
+
+  if @last_row is none { return }
+  Net.shutdown(connection.socket)
+  loop {
+    connection.mark_idle()
+    _ = connection.read_some(discard_size) catch _ { return }
+  }
+}
+
 // Waits until the socket has room for more replies or, if asked, has input.
 fn wait_for_client(socket: net.Conn, or_input: Bool) {
   claim never uses network except [Net.wait_for_any, Net.unacked_bytes]
