@@ -440,3 +440,49 @@ test "a client whose second image is refused can send all of it before it reads"
     expect client.received == client.owed
   })
 }
+
+// An image's time runs out 3.4 s after SIGTERM.
+test "a client that's a little behind when a shutdown's time runs out gets its rows"
+    with scenarios {
+  turns = (Scan { width: 1000, kilobytes: 200, copies: 1 }).turns()
+  with_server(() => {
+    var client = SlowClient.connect()
+    for turn in turns[..each(20, 40)] {
+      client.send(turn.sent)
+      client.owed.extend(turn.reply)
+    }
+
+    since = checkpoint()
+    (ending, exited_at) = tasks.all(
+      () => {
+        wait(3450ms)
+        client.read(0s)
+      },
+      () => {
+        send_sigterm()
+        checkpoint().at
+      },
+    )
+    expect ending == :closed
+    expect client.received == concat([client.owed, shutting_down])
+    expect since.exit_codes() == [0] and exited_at - since.at <= 4000
+  })
+}
+
+test "a shutdown waits for a late reader whose image is done" with scenarios {
+  with_server(() => {
+    var client = SlowClient.connect()
+    for turn in (Scan { width: 1000, kilobytes: 200, copies: 1 }).turns() {
+      client.send(turn.sent)
+      client.owed.extend(turn.reply)
+    }
+
+    (ending, _) = tasks.all(() => {
+      wait(3s)
+      client.read(0s)
+    }, send_sigterm)
+
+    expect ending == :closed
+    expect client.received == concat([client.owed, shutting_down])
+  })
+}
