@@ -31,6 +31,14 @@ def connect():
     return socket.create_connection(("127.0.0.1", PORT), timeout=60)
 
 
+def connect_with_small_buffer():
+    connection = socket.socket()
+    connection.setsockopt(socket.SOL_SOCKET, socket.SO_RCVBUF, 4096)
+    connection.settimeout(60)
+    connection.connect(("127.0.0.1", PORT))
+    return connection
+
+
 def has_input(connection):
     return bool(select.select([connection], [], [], 0)[0])
 
@@ -158,10 +166,7 @@ def a_late_reader_gets_the_same_bytes_as_one_that_keeps_up():
 
 
 def a_late_reader_with_a_small_buffer_closes_its_sending_side():
-    with socket.socket() as connection:
-        connection.setsockopt(socket.SOL_SOCKET, socket.SO_RCVBUF, 4096)
-        connection.settimeout(60)
-        connection.connect(("127.0.0.1", PORT))
+    with connect_with_small_buffer() as connection:
         send_solid(connection, 6000, 6000, "a=fit:1000x1000")
         connection.shutdown(socket.SHUT_WR)
         reply = read_to_end(connection)
@@ -292,13 +297,17 @@ def a_full_server_says_busy_and_serves_those_it_let_in():
 SHUTTING_DOWN = b"error shutting_down the server is stopping, so try again later\n"
 
 
-def is_told_of_the_shutdown(connection):
-    """Reads the rows of a version that's one pixel wide, to the end. Returns false for a reset."""
+def read_to_end_or_reset(connection):
     replies = bytearray()
     with suppress(ConnectionResetError):
         while piece := connection.recv(1 << 16):
             replies += piece
+    return replies
 
+
+def is_told_of_the_shutdown(connection):
+    """Reads the rows of a version that's one pixel wide, to the end. Returns false for a reset."""
+    replies = read_to_end_or_reset(connection)
     rows = b"".join(b"row edge %d 4\n\0\0\0\0" % y for y in range(replies.count(b"row ") + 1))
     assert rows.startswith(replies.removesuffix(SHUTTING_DOWN)), replies[-200:]
     return replies.endswith(b"\0\0\0\0" + SHUTTING_DOWN)
@@ -327,6 +336,37 @@ def clients_whose_rows_are_being_shrunk_are_told_of_a_shutdown(server):
         assert told >= 8, f"only {told} of 12 clients were told"
 
 
+def is_told_while_behind_and_still_sending(server):
+    """The client's rows are few enough to wait in the network's buffers."""
+
+    def trickle(connection):
+        for _ in range(400):
+            connection.sendall(COLOR)
+            time.sleep(0.01)
+
+    with connect_with_small_buffer() as connection, ThreadPoolExecutor() as pool:
+        send_solid(connection, 1000, 1000, "a=fit:1000x1000", rows=10)
+        expect_reply(connection, b"ok a=1000x1000\n")
+        pool.submit(trickle, connection)
+        began = time.monotonic()
+        server.terminate()
+
+        time.sleep(3.5)  # The image's time runs out at 3.4 s.
+        replies = read_to_end_or_reset(connection)
+        server.wait()
+        is_in_time = time.monotonic() - began < 4
+        return is_in_time and replies == solid_rows("a", 1000, range(10)) + SHUTTING_DOWN
+
+
+def a_client_that_is_a_little_behind_is_told_of_a_shutdown():
+    # The client has 100 ms to spare, which a busy machine can take from it, spoiling that try.
+    for _ in range(5):
+        with running_server() as server:
+            if is_told_while_behind_and_still_sending(server):
+                return
+    raise AssertionError("a client that was a little behind lost its rows")
+
+
 with running_server():
     a_scan_far_larger_than_a_connection_may_hold()
     the_widest_image_in_the_most_and_the_widest_sizes()
@@ -352,3 +392,5 @@ with running_server(STET_CORES="1", STET_MEMORY="256M"):
 
 with running_server() as server:
     clients_whose_rows_are_being_shrunk_are_told_of_a_shutdown(server)
+
+a_client_that_is_a_little_behind_is_told_of_a_shutdown()
