@@ -112,13 +112,26 @@ fn Wire.flush_until_input(edit self, edit connection: Connection) -> Bool {
 // Sends all that's waiting, at the end of a connection.
 pub fn Wire.finish(edit self, socket: net.Conn) {
   claim if succeeds { @outbox.written == old @outbox.added } else { fails :aborted }
-  claim never uses network except [Wire.flush_all]
+  claim never uses network except [Wire.flush_all, wait_for_delivery]
 
-  @flush_all(socket) catch :draining {
-    tasks.uncanceled(last_flush_timeout, () => @flush_all(socket)) catch _ {
-      fail EndReason.aborted
-    }
+  @flush_all(socket) catch :draining {}
+  if tasks.is_canceled() {
+    // A shutdown's time is up.
+    tasks.uncanceled(last_flush_timeout, () => {
+      @flush_all(socket) catch :draining { return }
+      wait_for_delivery(socket)
+    })
   }
+
+  if not @outbox.is_empty() { fail EndReason.aborted }
+}
+
+// Once the server has exited, a byte from the client would reset it, and lose what's still in
+// transit.
+fn wait_for_delivery(socket: net.Conn) {
+  claim never uses network except [Net.unacked_bytes]
+
+  while Net.unacked_bytes(socket) > 0 and tasks.sleep(5ms) is :woke {}
 }
 
 // The client may not read until it has sent everything, so what it sends is thrown away.
