@@ -441,6 +441,20 @@ test "a client whose second image is refused can send all of it before it reads"
   })
 }
 
+test "a client that's still sending isn't dropped for not reading" with scenarios {
+  with_server(() => {
+    var client = SlowClient.connect()
+    for turn in (Scan { width: 5000, kilobytes: 200, copies: 1 }).turns() {
+      wait(55s)
+      client.send(turn.sent)
+      client.owed.extend(turn.reply)
+    }
+
+    expect client.read(0s) == :still_open
+    expect client.received == client.owed
+  })
+}
+
 // An image's time runs out 3.4 s after SIGTERM.
 test "a client that's a little behind when a shutdown's time runs out gets its rows"
     with scenarios {

@@ -13,7 +13,8 @@ import ./protocol { Refusal, Request, Version }
 import ./shrinker { Shrinker }
 import ./wire { Wire }
 
-// The largest request holds a 4 MB source row, 6.4 MB of sums, and a finished row to send.
+// The largest request holds a 4 MB source row, 6.4 MB of sums, a finished row, and 4.6 MB of
+// unread replies.
 const max_request_memory = 16 << 20
 
 pub const options: listener.Options = listener.Options {

@@ -10,6 +10,7 @@ import subprocess
 import time
 from concurrent.futures import ThreadPoolExecutor
 from contextlib import ExitStack, contextmanager, suppress
+from threading import Barrier
 
 PORT = int(os.environ["PORT"])
 
@@ -294,6 +295,19 @@ def a_full_server_says_busy_and_serves_those_it_let_in():
     raise AssertionError("the server stayed full")
 
 
+def a_full_server_holds_the_replies_of_the_largest_requests():
+    def send_and_read_late(connection):
+        send_solid(connection, 1_000_000, 10, "a=fill:100000x10")
+        all_have_sent.wait(60)
+        with connection.makefile("rb") as replies:
+            assert replies.read(len(owed)) == owed
+
+    owed = solid_reply(100_000, 10)
+    all_have_sent = Barrier(8)
+    with ExitStack() as stack, ThreadPoolExecutor(8) as pool:
+        list(pool.map(send_and_read_late, [stack.enter_context(connect()) for _ in range(8)]))
+
+
 SHUTTING_DOWN = b"error shutting_down the server is stopping, so try again later\n"
 
 
@@ -389,6 +403,9 @@ with running_server(STET_CORES="1"):
 
 with running_server(STET_CORES="1", STET_MEMORY="256M"):
     a_full_server_says_busy_and_serves_those_it_let_in()
+
+with running_server(STET_CORES="1", STET_MEMORY="256M"):
+    a_full_server_holds_the_replies_of_the_largest_requests()
 
 with running_server() as server:
     clients_whose_rows_are_being_shrunk_are_told_of_a_shutdown(server)
