@@ -23,11 +23,12 @@ None.
 - An area that's so faint that its alpha rounds to 0 still takes its color from its visible pixels.
 - Versions that finish a row at the same source row send them in the order that they were asked for.
 - The rows that a `fill` crops away still have to be sent, and `done` waits for them.
-- An `error` line never lands inside a row. If a shutdown or a client that doesn't read stops the server while it's sending, the connection is reset with no `error`.
+- An `error` line never lands inside a row. If the replies before it can't all be sent, because of a shutdown or a client that doesn't read, the connection is reset with no `error`.
+- Within the 4 MiB, a client keeps its connection as long as it sends or takes something every minute.
 - A shutdown takes four seconds at most, even if that resets some clients.
 - New clients wait in line when the cores are overloaded.
 - A client that sends very little keeps its place in a full server, if it gets a row or finishes an image every minute. Callers are trusted, and slow scanners matter.
-- A full server makes room for a new client by dropping one that hasn't sent a whole request line in its first five seconds, or one that has taken over a minute to send 16 KB of an image and has had no row back in that time.
+- A full server makes room for a new client by dropping one that hasn't sent a whole request line in its first five seconds, or one that has taken over a minute to send 16 KB of an image and has had no row back in that time. One that had rows earlier may get a minute more.
 - A client that stops sending partway through a request's line is closed with no `error`.
 - After a refusal, what a client still sends is thrown away. If it has been sent any rows, that goes on until it closes or is silent for a minute. Otherwise it has eight seconds.
 - Labels are case-sensitive, and the words of a request may be separated by any run of spaces or tabs.
