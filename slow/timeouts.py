@@ -4,10 +4,12 @@
     PROGRAM=tmp/thumbnails PORT=9000 slow/timeouts.py
 """
 import os
+import select
 import socket
 import subprocess
 import time
 from concurrent.futures import ThreadPoolExecutor
+from contextlib import suppress
 
 PORT = int(os.environ["PORT"])
 COLOR = bytes([16, 32, 48, 255])
@@ -30,12 +32,16 @@ def solid_reply(width, height):
 def a_client_that_is_owed_over_4_mib_and_never_reads_is_reset():
     began = time.monotonic()
     with request(b"shrink 4000x3000 a=fit:2000x2000\n") as connection:
-        try:
+        # The listener throws input away just before it resets, so the stalled send may finish.
+        with suppress(ConnectionResetError, BrokenPipeError):
             for _ in range(3000):
                 connection.sendall(COLOR * 4000)
-            raise AssertionError("the server took in rows that it couldn't send back")
-        except (ConnectionResetError, BrokenPipeError):
-            assert 60 <= time.monotonic() - began < 70, time.monotonic() - began
+
+        assert time.monotonic() - began >= 60, "the server took in rows that it couldn't send back"
+        ending = select.poll()
+        ending.register(connection, select.POLLHUP)
+        assert ending.poll(70_000), "it wasn't reset"
+        assert time.monotonic() - began < 70, time.monotonic() - began
 
 
 def a_long_scan_is_read_only_at_its_end():
