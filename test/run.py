@@ -344,8 +344,8 @@ def clients_whose_rows_are_being_shrunk_are_told_of_a_shutdown(server):
         server.terminate()
         server.wait()
 
-        # A client is reset if time runs out during a send. With rows of this width, that's about
-        # one in 50. With narrower ones, it can be every client.
+        # Once time is up, the runtime stops a task that computes for a millisecond, which resets
+        # its client. That's rare with rows of this width, unless the machine is busy.
         told = sum(endings)
         assert told >= 8, f"only {told} of 12 clients were told"
 
