@@ -6,9 +6,9 @@ None.
 ## Rules that must always hold
 1. Each version has exactly the dimensions that I was promised at the start: every row once, in order, at its full width, under its own label.
 2. A `fit` stays within my box and shows the whole image. A `fill` fills my box if the image is large enough, and shows the middle. Neither is stretched by more than rounding to whole pixels.
-3. Each pixel is the average of the area under it, and a source pixel counts for as much as it's opaque.
-4. An image of one solid color stays exactly that color at every size.
-5. The hidden color of fully transparent pixels never bleeds into visible ones.
+3. Each pixel is the average of the area under it, and a source pixel counts for as much as it's opaque. In any format, each sample is the exact answer, rounded once.
+4. A solid color stays exactly that color in its own format, unless I put a background behind it. Converted, it's the same one color at every size.
+5. The hidden color of fully transparent pixels never bleeds into visible ones. Dropping alpha never shows it: a fully transparent area is exactly my background.
 6. I get a row as soon as I've sent the rows under it, and a taller image takes no more of the server's memory.
 7. I'm never told that an image is done when it isn't, and nobody else's image gets into mine.
 8. If my replies come to 4 MiB or less, I can send everything first, and still get all of them.
@@ -18,8 +18,8 @@ None.
 - A half is rounded up, both in a side's length and in a pixel's value.
 - A `fill` of an image that doesn't cover its box is cropped to the box's shape.
 - A `fill` crops to whole source pixels. If the margins can't be equal, the right or the bottom loses the odd one.
-- Bytes are averaged as they are, and not in linear light, so fine black and white stripes come out as 128.
-- A fully transparent area keeps the average of its hidden colors, with alpha 0.
+- Samples are averaged and blended as they are, and not in linear light, so fine black and white stripes come out as 128 in 8 bits.
+- Without a background, a fully transparent area keeps the average of its hidden colors, with alpha 0.
 - An area that's so faint that its alpha rounds to 0 still takes its color from its visible pixels.
 - Versions that finish a row at the same source row send them in the order that they were asked for.
 - The rows that a `fill` crops away still have to be sent, and `done` waits for them.
@@ -31,5 +31,7 @@ None.
 - A full server makes room for a new client by dropping one that hasn't sent a whole request line in its first five seconds, or one that has taken over a minute to send 16 KB of an image and has had no row back in that time. One that had rows earlier may get a minute more.
 - A client that stops sending partway through a request's line is closed with no `error`.
 - After a refusal, what a client still sends is thrown away. If it has been sent any rows, that goes on until it closes or is silent for a minute. Otherwise it has eight seconds.
-- Labels are case-sensitive, and the words of a request may be separated by any run of spaces or tabs.
+- Of a request's faulty words, the leftmost decides the refusal. `too_many_sizes` comes after the image's word and before the versions'. `too_wide` is a fault of the whole request, so it comes last, even after a `bad_format` or a `bad_option`.
+- A repeated `as` is a `bad_option`, whatever format it names the second time.
+- Labels and the options' names are case-sensitive, and the words of a request may be separated by any run of spaces or tabs.
 - A connection that begins as HTTP or TLS does is closed with no reply.
