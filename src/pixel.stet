@@ -1,6 +1,6 @@
-// Averages pixels, with each one's color counting for as much as it's opaque.
+// Adds up pixels, with each one's color counting for as much as it's opaque.
 import ./geometry { max_side }
-import ./ideal { Color, Quantity, color_at, rounded }
+import ./ideal { Color, Quantity, color_at }
 
 // The color isn't premultiplied. Where alpha is 0, it's the pixel's hidden color.
 pub data Pixel { red: u8, green: u8, blue: u8, alpha: u8 }
@@ -31,25 +31,22 @@ pub spec fn Pixel.color(self, color: Color) -> Int {
   }
 }
 
-// 255 * 255 times this is under a hundredth of what an Int holds.
-const max_area = max_side * max_side
-
-// Exact totals over some area.
+// Exact totals over part of one source row.
 pub type Sums {
   pub readonly area: Int = 0,
-  alpha: Int = 0,
+  pub readonly alpha: Int = 0,
 
   // Each color times its alpha, so that a hidden color adds nothing.
-  red: Int = 0,
-  green: Int = 0,
-  blue: Int = 0,
+  pub readonly red: Int = 0,
+  pub readonly green: Int = 0,
+  pub readonly blue: Int = 0,
 
   // The colors as they are, which are only used if the whole area is fully transparent.
-  plain_red: Int = 0,
-  plain_green: Int = 0,
-  plain_blue: Int = 0,
+  pub readonly plain_red: Int = 0,
+  pub readonly plain_green: Int = 0,
+  pub readonly plain_blue: Int = 0,
 }
-  claim 0 <= @alpha <= 255 * @area
+  claim 0 <= @alpha <= 255 * @area and @area <= max_side
   claim 0 <= @red <= 255 * @alpha and 0 <= @green <= 255 * @alpha and 0 <= @blue <= 255 * @alpha
   claim 0 <= @plain_red <= 255 * @area
     and 0 <= @plain_green <= 255 * @area
@@ -85,7 +82,7 @@ pub fn Sums.of(pixel: Pixel) -> Sums {
 }
 
 pub inline fn Sums.add(edit self, other: Sums, weight: Size) {
-  proved require @area + other.area * weight <= max_area
+  proved require @area + other.area * weight <= max_side
   claim never panics
   claim @area == old @area + other.area * weight
   claim every quantity: Quantity {
@@ -101,38 +98,3 @@ pub inline fn Sums.add(edit self, other: Sums, weight: Size) {
   @plain_green += other.plain_green * weight
   @plain_blue += other.plain_blue * weight
 }
-
-pub fn Sums.average(self) -> Pixel {
-  proved require 0 < @area <= max_area
-  claim never panics
-  claim Int(result.alpha) == rounded(@alpha, @area)
-  claim every color: Color {
-    result.color(color)
-      == if @alpha != 0 {
-        rounded(@get(:weighted(color)), @alpha)
-      } else {
-        rounded(@get(:plain(color)), @area)
-      }
-  }
-
-  // There's nothing visible to bleed into here, and a solid color has to stay the same even if
-  // it's fully transparent.
-  if @alpha == 0 {
-    return Pixel {
-      red: nearest(@plain_red, @area),
-      green: nearest(@plain_green, @area),
-      blue: nearest(@plain_blue, @area),
-      alpha: 0,
-    }
-  }
-
-  Pixel {
-    red: nearest(@red, @alpha),
-    green: nearest(@green, @alpha),
-    blue: nearest(@blue, @alpha),
-    alpha: nearest(@alpha, @area),
-  }
-}
-
-// A half is rounded up.
-fn nearest(total: Int, weight: Int) -> u8 { u8((2 * total + weight) / (2 * weight)) }

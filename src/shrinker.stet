@@ -6,6 +6,7 @@ import ./geometry { Axis, Plan, Position, max_side }
 import ./ideal { Quantity, is_ideal_pixel, is_ideal_row, overlap, row_total, total }
 import ./pixel { Sums, pixel_size }
 import ./strip { holds_row_totals, sums_under }
+import ./totals { Totals }
 
 // Source rows that claims can speak of, though they're never stored.
 pub type History = ProofOnly<List<List<u8>>>
@@ -14,7 +15,7 @@ pub type Shrinker {
   pub readonly plan: Plan,
   pub readonly rows_taken: Position = 0,
   pub readonly rows_given: Position = 0,
-  sums: List<Sums>,  // what has arrived of the area under each pixel of the next output row
+  sums: List<Totals>,  // what has arrived of the area under each pixel of the next output row
   pub readonly seen: History = proof_only([]),  // the source rows so far
 }
   claim @seen.size == @rows_taken
@@ -28,13 +29,15 @@ pub type Shrinker {
   claim @rows_given <= @plan.output().height
   claim if @rows_taken == @plan.source.height { @rows_given == @plan.output().height }
 
-spec fn all_hold_totals(sums: [Sums], rows: [List<u8>], plan: Plan, y: Int) -> Bool {
+spec fn all_hold_totals(sums: [Totals], rows: [List<u8>], plan: Plan, y: Int) -> Bool {
   sums.size == plan.across.count
     and every x in 0..sums.size { holds_totals(sums[x], rows, plan, x, y) }
 }
 
-spec fn holds_totals(sums: Sums, rows: [List<u8>], plan: Plan, x: Int, y: Int) -> Bool {
-  every quantity: Quantity { sums.get(quantity) == total(rows, plan, x, y, quantity) }
+spec fn holds_totals(sums: Totals, rows: [List<u8>], plan: Plan, x: Int, y: Int) -> Bool {
+  every quantity: Quantity {
+    if sums.keeps(quantity) { sums.get(quantity) == total(rows, plan, x, y, quantity) }
+  }
 }
 
 // How many units of the crop the first `pixels` source pixels cover.
@@ -47,7 +50,7 @@ pub data Row { index: Position, bytes: List<u8> }
 pub fn Shrinker.new(plan: Plan) -> Shrinker {
   claim result.plan == plan and result.rows_taken == 0 and result.rows_given == 0
 
-  Shrinker { plan, sums: List.filled(plan.across.count, Sums()) }
+  Shrinker { plan, sums: List.filled(plan.across.count, Totals()) }
 }
 
 // Takes the next source row, and returns the output row that it finishes, if there is one. It can't
@@ -91,7 +94,7 @@ pub fn Shrinker.add_row(edit self, row: [u8]) -> Row? {
 }
 
 // Adds a source row that lies wholly under output row `y`.
-fn continue_row(edit sums: [Sums], row: [u8], plan: Plan, y: Position, earlier: History) {
+fn continue_row(edit sums: [Totals], row: [u8], plan: Plan, y: Position, earlier: History) {
   proved require row.size == plan.source.width * pixel_size, all_hold_totals(sums, earlier, plan, y)
   proved require overlap(plan.down, y, earlier.size) == plan.down.count
   claim never panics
@@ -109,7 +112,7 @@ fn continue_row(edit sums: [Sums], row: [u8], plan: Plan, y: Position, earlier: 
 // Returns output row `y`, which ends `share` units into this source row. The rest of the source row
 // begins the next output row's sums.
 fn finish_row(
-  edit sums: [Sums],
+  edit sums: [Totals],
   row: [u8],
   plan: Plan,
   y: Position,
@@ -143,7 +146,7 @@ fn finish_row(
     sums[x].average().append_to(edit bytes)
     prove is_ideal_pixel(bytes, earlier + [row], plan, x, y)
 
-    sums[x] = Sums()
+    sums[x] = Totals()
     proof a_new_row_is_empty(earlier, plan, x, y + 1)
     proof adding_a_strip(sums[x], under, rest, earlier, row, plan, x, y + 1)
     sums[x].add(under, rest)

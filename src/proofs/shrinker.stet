@@ -34,7 +34,7 @@ proof fn total_area(rows: [List<u8>], plan: Plan, x: Int, y: Int) {
 
 // Adding a row's share of its strip brings a pixel's sums up to date, and they stay small enough.
 proof fn adding_a_strip(
-  sums: Sums,
+  sums: Totals,
   under: Sums,
   share: Int,
   earlier: [List<u8>],
@@ -46,7 +46,10 @@ proof fn adding_a_strip(
   require 0 <= x < plan.across.count, y >= 0, share == overlap(plan.down, y, earlier.size)
   require holds_totals(sums, earlier, plan, x, y), holds_row_totals(under, row, plan, x)
   claim every quantity: Quantity {
-    sums.get(quantity) + share * under.get(quantity) == total(earlier + [row], plan, x, y, quantity)
+    if sums.keeps(quantity) {
+      sums.get(quantity) + share * under.get(quantity)
+        == total(earlier + [row], plan, x, y, quantity)
+    }
   }
 
   claim sums.area + under.area * share
