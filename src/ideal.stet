@@ -2,30 +2,59 @@
 // code that it judges.
 part proofs/ideal
 
+import ./formats { Format }
 import ./geometry { Axis, Plan }
+import ./ideal_color { ExactPixel, Fraction, mean, rounded }
 
-// Where each color is among a pixel's four bytes.
+// Where each color is among a pixel's samples, unless it's gray.
 pub table Color | offset: Int {
   red           | 0
   green         | 1
   blue          | 2
 }
 
-pub spec fn color_at(row: [u8], column: Int, color: Color) -> Int {
-  row.get(4 * column + color.offset) else 0
+pub spec fn bytes_per_pixel(format: Format) -> Int {
+  match format {
+    :gray8 => 1
+    :gray16 => 2
+    :rgb8 => 3
+    :rgb16 => 6
+    :rgba8 => 4
+    :rgba16 => 8
+  }
 }
 
-pub spec fn alpha_at(row: [u8], column: Int) -> Int { row.get(4 * column + 3) else 0 }
+spec fn is_16_bit(format: Format) -> Bool { format is :gray16 | :rgb16 | :rgba16 }
+
+spec fn byte_at(row: [u8], at: Int) -> Int { row.get(at) else 0 }
+
+// One of a pixel's samples, out of 65,535.
+spec fn sample_at(row: [u8], format: Format, column: Int, sample: Int) -> Int {
+  at = column * bytes_per_pixel(format)
+  if is_16_bit(format) {
+    256 * byte_at(row, at + 2 * sample) + byte_at(row, at + 2 * sample + 1)
+  } else {
+    257 * byte_at(row, at + sample)
+  }
+}
+
+pub spec fn color_at(row: [u8], format: Format, column: Int, color: Color) -> Int {
+  sample_at(row, format, column, if format is :gray8 | :gray16 { 0 } else { color.offset })
+}
+
+pub spec fn alpha_at(row: [u8], format: Format, column: Int) -> Int {
+  if format is :rgba8 | :rgba16 { sample_at(row, format, column, 3) } else { 65_535 }
+}
 
 // What is added up over the area under an output pixel.
 pub type Quantity = area | alpha | weighted(Color) | plain(Color)
 
-pub spec fn amount(row: [u8], column: Int, quantity: Quantity) -> Int {
+pub spec fn amount(row: [u8], format: Format, column: Int, quantity: Quantity) -> Int {
   match quantity {
     :area => 1
-    :alpha => alpha_at(row, column)
-    :weighted(color) => color_at(row, column, color) * alpha_at(row, column)
-    :plain(color) => color_at(row, column, color)
+    :alpha => alpha_at(row, format, column)
+    :weighted(color) => color_at(row, format, column, color) * alpha_at(row, format, column)
+    :plain(color) => color_at(row, format, column, color)
   }
 }
 
@@ -38,99 +67,150 @@ pub spec fn overlap(axis: Axis, output: Int, source: Int) -> Int {
 }
 
 // What a row's first `columns` pixels give to output column `x`.
-pub spec fn row_total(row: [u8], columns: Int, across: Axis, x: Int, quantity: Quantity) -> Int {
+pub spec fn row_total(
+  row: [u8],
+  format: Format,
+  columns: Int,
+  across: Axis,
+  x: Int,
+  quantity: Quantity,
+) -> Int {
   if columns <= 0 { return 0 }
-  row_total(row, columns - 1, across, x, quantity)
-    + overlap(across, x, columns - 1) * amount(row, columns - 1, quantity)
+  row_total(row, format, columns - 1, across, x, quantity)
+    + overlap(across, x, columns - 1) * amount(row, format, columns - 1, quantity)
 }
 
 // What the source's first rows give to the output pixel at `x` and `y`.
-pub spec fn total(rows: [List<u8>], plan: Plan, x: Int, y: Int, quantity: Quantity) -> Int {
+pub spec fn total(
+  rows: [List<u8>],
+  format: Format,
+  plan: Plan,
+  x: Int,
+  y: Int,
+  quantity: Quantity,
+) -> Int {
   row = rows.last() else return 0
-  total(rows[..rows.size - 1], plan, x, y, quantity)
+  total(rows[..rows.size - 1], format, plan, x, y, quantity)
     + overlap(plan.down, y, rows.size - 1) * row_total(
-      row, plan.source.width, plan.across, x, quantity,
+      row, format, plan.source.width, plan.across, x, quantity,
     )
 }
 
-// The nearest whole number, with a half going up.
-pub spec fn rounded(numerator: Int, denominator: Int) -> Int {
-  if denominator <= 0 { return 0 }
-  (2 * numerator + denominator) / (2 * denominator)
+// The average of the area under an output pixel.
+pub spec fn average(rows: [List<u8>], format: Format, plan: Plan, x: Int, y: Int) -> ExactPixel {
+  ExactPixel {
+    red: average_color(rows, format, plan, x, y, :red),
+    green: average_color(rows, format, plan, x, y, :green),
+    blue: average_color(rows, format, plan, x, y, :blue),
+    alpha: mean(total(rows, format, plan, x, y, :alpha), total(rows, format, plan, x, y, :area)),
+  }
 }
 
-pub spec fn ideal_alpha(rows: [List<u8>], plan: Plan, x: Int, y: Int) -> Int {
-  rounded(total(rows, plan, x, y, :alpha), total(rows, plan, x, y, :area))
-}
-
-pub spec fn ideal_color(rows: [List<u8>], plan: Plan, x: Int, y: Int, color: Color) -> Int {
-  alpha = total(rows, plan, x, y, :alpha)
+spec fn average_color(
+  rows: [List<u8>],
+  format: Format,
+  plan: Plan,
+  x: Int,
+  y: Int,
+  color: Color,
+) -> Fraction {
+  alpha = total(rows, format, plan, x, y, :alpha)
   if alpha != 0 {
-    return rounded(total(rows, plan, x, y, :weighted(color)), alpha)
+    return mean(total(rows, format, plan, x, y, :weighted(color)), alpha)
   }
 
-  rounded(total(rows, plan, x, y, :plain(color)), total(rows, plan, x, y, :area))
+  mean(total(rows, format, plan, x, y, :plain(color)), total(rows, format, plan, x, y, :area))
+}
+
+// The nearest value at the format's depth, out of 65,535.
+spec fn at_depth(value: Fraction, format: Format) -> Int {
+  if is_16_bit(format) {
+    rounded(65_535 * value.numerator, value.denominator)
+  } else {
+    257 * rounded(255 * value.numerator, value.denominator)
+  }
+}
+
+pub spec fn is_rounded(output: [u8], format: Format, x: Int, exact: ExactPixel) -> Bool {
+  color_at(output, format, x, :red) == at_depth(exact.red, format)
+    and color_at(output, format, x, :green) == at_depth(exact.green, format)
+    and color_at(output, format, x, :blue) == at_depth(exact.blue, format)
+    and alpha_at(output, format, x) == at_depth(exact.alpha, format)
 }
 
 // Every pixel of `output` is the average of the area under it, and all of that area is in `rows`.
-pub spec fn is_ideal_row(output: [u8], rows: [List<u8>], plan: Plan, y: Int) -> Bool {
-  every x in 0..plan.across.count { is_ideal_pixel(output, rows, plan, x, y) }
+pub spec fn is_ideal_row(
+  output: [u8],
+  rows: [List<u8>],
+  format: Format,
+  plan: Plan,
+  y: Int,
+) -> Bool {
+  every x in 0..plan.across.count { is_ideal_pixel(output, rows, format, plan, x, y) }
 }
 
-pub spec fn is_ideal_pixel(output: [u8], rows: [List<u8>], plan: Plan, x: Int, y: Int) -> Bool {
-  total(rows, plan, x, y, :area) == plan.across.length * plan.down.length
-    and alpha_at(output, x) == ideal_alpha(rows, plan, x, y)
-    and every color: Color {
-      color_at(output, x, color) == ideal_color(rows, plan, x, y, color)
-    }
+pub spec fn is_ideal_pixel(
+  output: [u8],
+  rows: [List<u8>],
+  format: Format,
+  plan: Plan,
+  x: Int,
+  y: Int,
+) -> Bool {
+  total(rows, format, plan, x, y, :area) == plan.across.length * plan.down.length
+    and is_rounded(output, format, x, average(rows, format, plan, x, y))
 }
 
 // The two promises about color follow from that definition.
 
-pub spec fn is_solid(rows: [List<u8>], width: Int, sample: [u8]) -> Bool {
+pub spec fn is_solid(rows: [List<u8>], format: Format, width: Int, sample: [u8]) -> Bool {
   every row in rows {
-    every column in 0..width { is_same_pixel(row, column, sample, 0) }
+    every column in 0..width { is_same_pixel(format, row, column, sample, 0) }
   }
 }
 
-pub spec fn is_same_pixel(a: [u8], a_column: Int, b: [u8], b_column: Int) -> Bool {
-  alpha_at(a, a_column) == alpha_at(b, b_column)
-    and every color: Color { color_at(a, a_column, color) == color_at(b, b_column, color) }
+pub spec fn is_same_pixel(format: Format, a: [u8], a_column: Int, b: [u8], b_column: Int) -> Bool {
+  alpha_at(a, format, a_column) == alpha_at(b, format, b_column) and every color: Color {
+    color_at(a, format, a_column, color) == color_at(b, format, b_column, color)
+  }
 }
 
 // If every source pixel is `sample`, so is every output pixel, even if it's fully transparent.
 pub proof fn a_solid_color_stays(
   output: [u8],
   rows: [List<u8>],
+  format: Format,
   plan: Plan,
   x: Int,
   y: Int,
   sample: [u8],
 ) {
-  require is_ideal_pixel(output, rows, plan, x, y), is_solid(rows, plan.source.width, sample)
-  claim is_same_pixel(output, x, sample, 0)
+  require is_ideal_pixel(output, rows, format, plan, x, y),
+    is_solid(rows, format, plan.source.width, sample)
+  claim is_same_pixel(format, output, x, sample, 0)
 
-  area = total(rows, plan, x, y, :area)
-  alpha = alpha_at(sample, 0)
-  solid_total(rows, plan, x, y, sample, :alpha)
-  prove every color: Color {
-    ideal_color(rows, plan, x, y, color) == color_at(sample, 0, color)
+  prove every quantity: Quantity {
+    total(rows, format, plan, x, y, quantity)
+      == amount(sample, format, 0, quantity) * total(rows, format, plan, x, y, :area)
   } by {
-    solid_total(rows, plan, x, y, sample, :weighted(color))
-    solid_total(rows, plan, x, y, sample, :plain(color))
-    rounding_is_exact(color_at(sample, 0, color), area)
-    rounding_is_exact(color_at(sample, 0, color), alpha * area)
+    solid_total(rows, format, plan, x, y, sample, quantity)
   }
 }
 
 // The pixels are the same, or both are fully transparent.
-pub spec fn looks_same(a: [u8], b: [u8], column: Int) -> Bool {
-  is_same_pixel(a, column, b, column) or (alpha_at(a, column) == 0 and alpha_at(b, column) == 0)
+pub spec fn looks_same(a: [u8], b: [u8], format: Format, column: Int) -> Bool {
+  is_same_pixel(format, a, column, b, column)
+    or (alpha_at(a, format, column) == 0 and alpha_at(b, format, column) == 0)
 }
 
-pub spec fn differ_only_in_hidden_colors(a: [List<u8>], b: [List<u8>], width: Int) -> Bool {
+pub spec fn differ_only_in_hidden_colors(
+  a: [List<u8>],
+  b: [List<u8>],
+  format: Format,
+  width: Int,
+) -> Bool {
   a.size == b.size and every y in 0..a.size {
-    every column in 0..width { looks_same(a[y], b[y], column) }
+    every column in 0..width { looks_same(a[y], b[y], format, column) }
   }
 }
 
@@ -140,18 +220,20 @@ pub proof fn hidden_colors_never_show(
   a: [List<u8>],
   b_output: [u8],
   b: [List<u8>],
+  format: Format,
   plan: Plan,
   x: Int,
   y: Int,
 ) {
-  require is_ideal_pixel(a_output, a, plan, x, y), is_ideal_pixel(b_output, b, plan, x, y)
-  require differ_only_in_hidden_colors(a, b, plan.source.width)
-  claim looks_same(a_output, b_output, x)
+  require is_ideal_pixel(a_output, a, format, plan, x, y),
+    is_ideal_pixel(b_output, b, format, plan, x, y)
+  require differ_only_in_hidden_colors(a, b, format, plan.source.width)
+  claim looks_same(a_output, b_output, format, x)
 
-  visible_total(a, b, plan, x, y, :alpha)
+  visible_total(a, b, format, plan, x, y, :alpha)
   prove every color: Color {
-    total(a, plan, x, y, :weighted(color)) == total(b, plan, x, y, :weighted(color))
+    total(a, format, plan, x, y, :weighted(color)) == total(b, format, plan, x, y, :weighted(color))
   } by {
-    visible_total(a, b, plan, x, y, :weighted(color))
+    visible_total(a, b, format, plan, x, y, :weighted(color))
   }
 }

@@ -3,14 +3,18 @@
 part proofs/ideal_reply
 
 import ./geometry { Axis }
-import ./ideal { is_ideal_row }
+import ./ideal { bytes_per_pixel, is_ideal_row }
 import ./protocol { Label, Request, Version, has_distinct_labels }
 
 pub spec type Reply = promise | row(version: Version, y: Int) | done
 
+pub spec fn source_row_size(request: Request) -> Int {
+  request.source.width * bytes_per_pixel(request.format)
+}
+
 // The whole source rows in `input`, whose first bytes are `earlier` and aren't part of the image.
 pub spec fn rows_read(request: Request, earlier: [u8], input: [u8]) -> [List<u8>] {
-  size = 4 * request.source.width
+  size = source_row_size(request)
   range_list(0, (input.size - earlier.size) / size)
     .map(y => input.slice(earlier.size + y * size, earlier.size + (y + 1) * size) else [])
 }
@@ -50,11 +54,11 @@ pub spec fn spells(bytes: [u8], reply: Reply, request: Request, rows: [List<u8>]
   match reply {
     :promise => bytes == "ok".bytes + promised_sizes(request.versions) + "\n".bytes
     :row(version, y) => {
-      size = 4 * version.plan.across.count
+      size = version.plan.across.count * bytes_per_pixel(request.format)
       heading = row_heading(version.label, y, size)
       bytes.size == heading.size + size
         and bytes[..heading.size] == heading
-        and is_ideal_row(bytes[heading.size..], rows, version.plan, y)
+        and is_ideal_row(bytes[heading.size..], rows, request.format, version.plan, y)
     }
     :done => bytes == "done\n".bytes
   }

@@ -1,5 +1,6 @@
 // A slow, plain version of the whole server, for tests. It calls none of the server's code.
 import random
+import ./formats { Format }
 import ./geometry { Axis, Dimensions, Mode, Plan }
 
 pub type Image = List<List<u8>>
@@ -7,17 +8,46 @@ pub type Small = Int where 1 <= it <= 12
 
 pub fn range(size: Size) -> List<Int> { List.filled_by(size, i => i) }
 
-// Half of the pixels are fully transparent, so that whole areas often are.
-pub fn noise(width: Small, height: Small, seed: u64) -> Image {
+fn is_gray(format: Format) -> Bool { format.name.starts_with("gray") }
+
+fn has_alpha(format: Format) -> Bool { format.name.starts_with("rgba") }
+
+fn largest_sample(format: Format) -> Int {
+  if format.name.ends_with("16") { 65_535 } else { 255 }
+}
+
+// `pixel` is red, green, blue and alpha, at the format's depth.
+fn encode(pixel: [Int], format: Format) -> List<u8> {
+  count = if is_gray(format) { 1 } else if has_alpha(format) { 4 } else { 3 }
+  if largest_sample(format) == 255 { return pixel[..count].map(sample => u8(sample)) }
+  pixel[..count].flat_map(sample => [u8(sample / 256), u8(sample % 256)])
+}
+
+fn decode(row: [u8], format: Format) -> List<List<Int>> {
+  top = largest_sample(format)
+  samples = if top == 255 {
+    row.map(byte => Int(byte))
+  } else {
+    row.chunks(2).map(pair => 256 * Int(pair[0]) + Int(pair[1]))
+  }
+
+  if is_gray(format) { return samples.map(gray => List.filled(3, gray) + [top]) }
+  if has_alpha(format) { return samples.chunks(4).map(pixel => copy pixel) }
+  samples.chunks(3).map(color => color + [top])
+}
+
+// If there's alpha, half of the pixels are fully transparent, so that whole areas often are.
+pub fn noise(width: Small, height: Small, format: Format, seed: u64) -> Image {
   var rng = random.new(seed)
+  top = largest_sample(format)
   range(height).map(_ => range(width).flat_map(_ => {
-    alphas = [0, 0, 0, 1, 255, rng.below(256)]
-    [rng.below(256), rng.below(256), rng.below(256), alphas[rng.below(6)]].map(n => u8(n))
+    alphas = [0, 0, 0, 1, top, rng.below(top + 1)]
+    encode(range(3).map(_ => rng.below(top + 1)) + [alphas[rng.below(6)]], format)
   }))
 }
 
 // A request and its image.
-pub data Job { width: Small, height: Small, seed: u64, boxes: List<Wanted> }
+pub data Job { width: Small, height: Small, format: Format?, seed: u64, boxes: List<Wanted> }
   where 1 <= boxes.size <= labels.size
 
 pub data Wanted { mode: Mode, width: Small, height: Small }
@@ -30,14 +60,16 @@ pub data Turn { sent: List<u8>, reply: List<u8> }
 
 // There's a turn for the request's line, and one for each source row.
 pub fn Job.turns(self) -> List<Turn> {
-  image = noise(@width, @height, @seed)
+  format = @format else Format.rgba8
+  image = noise(@width, @height, format, @seed)
   var turns = image.map(row => Turn { sent: row, reply: [] })
   var line = "shrink {@width}x{@height}", promise = "ok"
+  if @format is not none { line.add(":{format.name}") }
   for at, box in @boxes {
     plan = plan_for(Dimensions { width: @width, height: @height }, box)
     line.add(" {labels[at]}={box.mode.name}:{box.width}x{box.height}")
     promise.add(" {labels[at]}={plan.across.count}x{plan.down.count}")
-    for y, row in shrink(image, plan) {
+    for y, row in shrink(image, format, plan) {
       last_under = source_of(plan.down, (y + 1) * plan.down.length - 1)
       turns[last_under].reply.extend(concat(["row {labels[at]} {y} {row.size}\n", row]))
     }
@@ -80,37 +112,35 @@ fn scaled(shape: Dimensions, scale: F64) -> Dimensions {
 
 // This enlarges the crop until each output pixel covers a whole block of it, and averages that
 // block.
-pub fn shrink(image: Image, plan: Plan) -> Image {
+pub fn shrink(image: Image, format: Format, plan: Plan) -> Image {
+  pixels = image.map(row => decode(row, format))
   range(plan.down.count).map(y => range(plan.across.count).flat_map(x => {
-    var block = List<List<u8>>()
+    var block = List<List<Int>>()
     for fine_y in y * plan.down.length..(y + 1) * plan.down.length {
       for fine_x in x * plan.across.length..(x + 1) * plan.across.length {
-        at = 4 * source_of(plan.across, fine_x)
-        block.push(copy image[source_of(plan.down, fine_y)][at..at + 4])
+        block.push(pixels[source_of(plan.down, fine_y)][source_of(plan.across, fine_x)])
       }
     }
 
-    average(block)
+    encode(average(block), format)
   }))
 }
 
 // The source pixel that a pixel of the enlarged crop comes from.
 fn source_of(axis: Axis, fine: Int) -> Int { axis.start + fine / axis.count }
 
-fn average(block: [List<u8>]) -> List<u8> {
-  alpha = block.sum(each => Int(each[3]))
+fn average(block: [List<Int>]) -> List<Int> {
+  alpha = block.sum(each => each[3])
   colors = range(3).map(channel => {
-    if alpha == 0 {
-      return rounded(block.sum(each => Int(each[channel])), block.size)
-    }
+    if alpha == 0 { return rounded(block.sum(each => each[channel]), block.size) }
 
-    rounded(block.sum(each => Int(each[channel]) * Int(each[3])), alpha)
+    rounded(block.sum(each => each[channel] * each[3]), alpha)
   })
 
   colors + [rounded(alpha, block.size)]
 }
 
-fn rounded(total: Int, count: Int) -> u8 { u8(nearest(F64(total) / F64(count))) }
+fn rounded(total: Int, count: Int) -> Int { nearest(F64(total) / F64(count)) }
 
 // The nudge takes a half up even where a float falls just short of it.
 fn nearest(value: F64) -> Int { (value + 1e-9).round().to_int() else panic("not a number") }

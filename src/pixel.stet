@@ -1,26 +1,34 @@
-// Adds up pixels, with each one's color counting for as much as it's opaque.
-import ./geometry { max_side }
-import ./ideal { Color, Quantity, color_at }
+// Reads pixels and adds them up, with each one's color counting for as much as it's opaque.
+import ./formats { Format, full }
+import ./geometry { Position, max_side }
+import ./ideal { Color, Quantity, alpha_at, bytes_per_pixel, color_at }
 
-// The color isn't premultiplied. Where alpha is 0, it's the pixel's hidden color.
-pub data Pixel { red: u8, green: u8, blue: u8, alpha: u8 }
+// These are levels out of `full`. The color isn't premultiplied. Where alpha is 0, it's the pixel's
+// hidden color.
+pub data Pixel { red: u16, green: u16, blue: u16, alpha: u16 }
 
-pub const pixel_size = 4
+pub inline fn pixel_at(row: [u8], format: Format, column: Position) -> Pixel {
+  proved require (column + 1) * bytes_per_pixel(format) <= row.size
+  claim never panics
+  claim Int(result.alpha) == alpha_at(row, format, column)
+  claim every color: Color { result.color(color) == color_at(row, format, column, color) }
 
-pub fn pixel_at(row: [u8], column: Size) -> Pixel {
-  proved require (column + 1) * pixel_size <= row.size
-
-  at = column * pixel_size
-  Pixel { red: row[at], green: row[at + 1], blue: row[at + 2], alpha: row[at + 3] }
-}
-
-pub fn Pixel.append_to(self, edit row: List<u8>) {
-  claim row == old row + [@red, @green, @blue, @alpha]
-  claim if (old row).size % 4 == 0 {
-    every color: Color { color_at(row, (old row).size / 4, color) == @color(color) }
+  at = column * format.pixel_size()
+  first = level_at(row, format, at)
+  if format.colors == 1 {
+    return Pixel { red: first, green: first, blue: first, alpha: full }
   }
 
-  row.extend([@red, @green, @blue, @alpha])
+  Pixel {
+    red: first,
+    green: level_at(row, format, at + format.sample_size),
+    blue: level_at(row, format, at + 2 * format.sample_size),
+    alpha: if format.has_alpha { level_at(row, format, at + 3 * format.sample_size) } else { full },
+  }
+}
+
+inline fn level_at(row: [u8], format: Format, at: Size) -> u16 {
+  if format.sample_size == 1 { u16(row[at] * format.step()) } else { row.load_be16(at) }
 }
 
 pub spec fn Pixel.color(self, color: Color) -> Int {
@@ -46,11 +54,11 @@ pub type Sums {
   pub readonly plain_green: Int = 0,
   pub readonly plain_blue: Int = 0,
 }
-  claim 0 <= @alpha <= 255 * @area and @area <= max_side
-  claim 0 <= @red <= 255 * @alpha and 0 <= @green <= 255 * @alpha and 0 <= @blue <= 255 * @alpha
-  claim 0 <= @plain_red <= 255 * @area
-    and 0 <= @plain_green <= 255 * @area
-    and 0 <= @plain_blue <= 255 * @area
+  claim 0 <= @alpha <= full * @area and @area <= max_side
+  claim 0 <= @red <= full * @alpha and 0 <= @green <= full * @alpha and 0 <= @blue <= full * @alpha
+  claim 0 <= @plain_red <= full * @area
+    and 0 <= @plain_green <= full * @area
+    and 0 <= @plain_blue <= full * @area
 
 pub fn Sums.new() -> Sums { Sums {} }
 

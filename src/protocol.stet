@@ -1,4 +1,5 @@
 // The words on the wire, which README.md describes.
+import ./formats { Format }
 import ./geometry { Dimensions, Mode, Plan, Side, max_side }
 import ./ideal_reply { is_error_line, promised_sizes, row_heading }
 import ./shrinker { Row }
@@ -17,7 +18,11 @@ fn is_label_byte(byte: u8) -> Bool { byte is 'a'..='z' | 'A'..='Z' | '0'..='9' |
 
 pub data Version { label: Label, plan: Plan }
 
-pub type Request { pub readonly source: Dimensions, pub readonly versions: List<Version> }
+pub type Request {
+  pub readonly source: Dimensions,
+  pub readonly format: Format,
+  pub readonly versions: List<Version>,
+}
   // Every version is of the image that was announced.
   claim every version in @versions { version.plan.source == @source }
   // A label says which version a row belongs to.
@@ -38,6 +43,7 @@ pub type Refusal =
   | bad_dimensions
   | bad_label
   | bad_mode
+  | bad_format
   | duplicate_label
   | too_many_sizes
   | too_wide
@@ -52,6 +58,7 @@ table explain(refusal: Refusal) -> Text {
   :bad_dimensions  => "dimensions are WxH, each from 1 to {max_side}"
   :bad_label       => "a label is 1 to {max_label_size} letters, digits, - or _"
   :bad_mode        => "the mode is fit or fill"
+  :bad_format      => "a format is gray8, gray16, rgb8, rgb16, rgba8 or rgba16"
   :duplicate_label => "each size needs a label of its own"
   :too_many_sizes  => "ask for at most {max_versions} sizes"
   :too_wide        => "the versions' widths may add up to at most {max_total_width}"
@@ -67,8 +74,10 @@ pub fn parse_request(line: [u8]) -> Request {
   claim never panics
 
   words = (line.utf8() else fail Refusal.bad_request).words().list()
-  ["shrink", dimensions, _, ..] = words else fail Refusal.bad_request
+  ["shrink", image, _, ..] = words else fail Refusal.bad_request
+  (dimensions, format_name) = image.cut(':')
   source = parse_dimensions(dimensions)
+  format = parse_format(format_name else "rgba8")
   sizes = words[2..]
   if sizes.size > max_versions { fail Refusal.too_many_sizes }
 
@@ -81,7 +90,7 @@ pub fn parse_request(line: [u8]) -> Request {
 
   total_width = versions.sum(version => version.plan.output().width)
   if total_width > max_total_width { fail Refusal.too_wide }
-  Request { source, versions }
+  Request { source, format, versions }
 }
 
 fn parse_version(word: Str, source: Dimensions) -> Version {
@@ -91,6 +100,8 @@ fn parse_version(word: Str, source: Dimensions) -> Version {
   mode = Mode.from_name(mode_name) else fail Refusal.bad_mode
   Version { label, plan: geometry.plan(source, mode, parse_dimensions(box)) }
 }
+
+fn parse_format(name: Str) -> Format { Format.from_name(name) else fail Refusal.bad_format }
 
 fn parse_dimensions(text: Str) -> Dimensions {
   (width, some(height)) = text.cut('x') else fail Refusal.bad_dimensions

@@ -31,6 +31,12 @@ expect answer("shrink 4x4 a=fit:2x2 A=fit:1x1") == "ok a=2x2 A=1x1\n"
 expect answer("  shrink   4x4  a=fit:2x2 ") == "ok a=2x2\n"
 expect answer("shrink 4x4 a=stretch:2x2") == "bad_mode"
 
+test "the image's format is one of the six, and its dimensions are checked first" {
+  bad = each("cmyk8", "", "RGB8", "rgb", "rgb8:rgb8", "rgb8,on=ffffff")
+  expect answer("shrink 4x4:{bad} a=fit:2x2") == "bad_format"
+  expect answer("shrink 0x4:{bad} a=fit:2x2") == "bad_dimensions"
+}
+
 test "a request may have 32 sizes" {
   sizes = List.filled_by(33, i => "v{i}=fit:2x2")
   expect answer("shrink 4x4 {sizes[..32].join(" ")}").starts_with("ok ")

@@ -2,9 +2,12 @@
 // that strip.stet describes.
 part proofs/shrinker
 
+import ./formats { Format }
 import ./geometry { Axis, Plan, Position, max_side }
-import ./ideal { Quantity, is_ideal_pixel, is_ideal_row, overlap, row_total, total }
-import ./pixel { Sums, pixel_size }
+import ./ideal {
+  Quantity, bytes_per_pixel, is_ideal_pixel, is_ideal_row, overlap, row_total, total,
+}
+import ./pixel { Sums }
 import ./strip { holds_row_totals, sums_under }
 import ./totals { Totals }
 
@@ -13,13 +16,16 @@ pub type History = ProofOnly<List<List<u8>>>
 
 pub type Shrinker {
   pub readonly plan: Plan,
+  pub readonly format: Format,
   pub readonly rows_taken: Position = 0,
   pub readonly rows_given: Position = 0,
   sums: List<Totals>,  // what has arrived of the area under each pixel of the next output row
   pub readonly seen: History = proof_only([]),  // the source rows so far
 }
   claim @seen.size == @rows_taken
-  claim if @rows_given < @plan.down.count { all_hold_totals(@sums, @seen, @plan, @rows_given) }
+  claim if @rows_given < @plan.down.count {
+    all_hold_totals(@sums, @seen, @format, @plan, @rows_given)
+  }
   // One row of sums is all that's kept, however tall the image is.
   claim @sums.size == @plan.across.count
   // Exactly those rows have been given whose whole area has arrived.
@@ -29,14 +35,29 @@ pub type Shrinker {
   claim @rows_given <= @plan.output().height
   claim if @rows_taken == @plan.source.height { @rows_given == @plan.output().height }
 
-spec fn all_hold_totals(sums: [Totals], rows: [List<u8>], plan: Plan, y: Int) -> Bool {
+spec fn all_hold_totals(
+  sums: [Totals],
+  rows: [List<u8>],
+  format: Format,
+  plan: Plan,
+  y: Int,
+) -> Bool {
   sums.size == plan.across.count
-    and every x in 0..sums.size { holds_totals(sums[x], rows, plan, x, y) }
+    and every x in 0..sums.size { holds_totals(sums[x], rows, format, plan, x, y) }
 }
 
-spec fn holds_totals(sums: Totals, rows: [List<u8>], plan: Plan, x: Int, y: Int) -> Bool {
+spec fn holds_totals(
+  sums: Totals,
+  rows: [List<u8>],
+  format: Format,
+  plan: Plan,
+  x: Int,
+  y: Int,
+) -> Bool {
   every quantity: Quantity {
-    if sums.keeps(quantity) { sums.get(quantity) == total(rows, plan, x, y, quantity) }
+    if sums.keeps(quantity) {
+      sums.get(quantity) == total(rows, format, plan, x, y, quantity)
+    }
   }
 }
 
@@ -47,25 +68,29 @@ spec fn reach(axis: Axis, pixels: Int) -> Int {
 
 pub data Row { index: Position, bytes: List<u8> }
 
-pub fn Shrinker.new(plan: Plan) -> Shrinker {
-  claim result.plan == plan and result.rows_taken == 0 and result.rows_given == 0
+pub fn Shrinker.new(plan: Plan, format: Format) -> Shrinker {
+  claim result.plan == plan and result.format == format
+  claim result.rows_taken == 0 and result.rows_given == 0
 
-  Shrinker { plan, sums: List.filled(plan.across.count, Totals()) }
+  Shrinker { plan, format, sums: List.filled(plan.across.count, Totals()) }
 }
 
 // Takes the next source row, and returns the output row that it finishes, if there is one. It can't
 // finish two, because nothing is enlarged.
 pub fn Shrinker.add_row(edit self, row: [u8]) -> Row? {
-  require row.size == @plan.source.width * pixel_size, @rows_taken < @plan.source.height
+  require row.size == @plan.source.width * @format.pixel_size(), @rows_taken < @plan.source.height
   claim never panics
-  claim @plan == old @plan and @rows_taken == old @rows_taken + 1
+  claim @plan == old @plan and @format == old @format and @rows_taken == old @rows_taken + 1
   claim @rows_given == old @rows_given + if result is none { 0 } else { 1 }
   claim if result is some(finished) {
-    finished.index == old @rows_given and finished.bytes.size == 4 * @plan.output().width
+    finished.index == old @rows_given
+      and finished.bytes.size == @plan.output().width * bytes_per_pixel(@format)
   }
 
   claim @seen == old @seen + [row]
-  claim if result is some(finished) { is_ideal_row(finished.bytes, @seen, @plan, finished.index) }
+  claim if result is some(finished) {
+    is_ideal_row(finished.bytes, @seen, @format, @plan, finished.index)
+  }
 
   down = @plan.down
   y = @rows_given
@@ -84,27 +109,37 @@ pub fn Shrinker.add_row(edit self, row: [u8]) -> Row? {
   // That gives the share of this row that the definition asks for.
   prove overlap(down, y, earlier.size) == min(remaining, down.count)
   if remaining > down.count {
-    continue_row(edit @sums, row, @plan, y, earlier)
+    continue_row(edit @sums, row, @format, @plan, y, earlier)
     return none
   }
 
-  bytes = finish_row(edit @sums, row, @plan, y, remaining, earlier)
+  bytes = finish_row(edit @sums, row, @format, @plan, y, remaining, earlier)
   @rows_given += 1
   Row { index: y, bytes }
 }
 
 // Adds a source row that lies wholly under output row `y`.
-fn continue_row(edit sums: [Totals], row: [u8], plan: Plan, y: Position, earlier: History) {
-  proved require row.size == plan.source.width * pixel_size, all_hold_totals(sums, earlier, plan, y)
+fn continue_row(
+  edit sums: [Totals],
+  row: [u8],
+  format: Format,
+  plan: Plan,
+  y: Position,
+  earlier: History,
+) {
+  proved require row.size == plan.source.width * bytes_per_pixel(format),
+    all_hold_totals(sums, earlier, format, plan, y)
   proved require overlap(plan.down, y, earlier.size) == plan.down.count
   claim never panics
-  claim all_hold_totals(sums, earlier + [row], plan, y)
+  claim all_hold_totals(sums, earlier + [row], format, plan, y)
 
   for x in 0..sums.size {
-    invariant every done in 0..x { holds_totals(sums[done], earlier + [row], plan, done, y) }
+    invariant every done in 0..x {
+      holds_totals(sums[done], earlier + [row], format, plan, done, y)
+    }
 
-    under = sums_under(row, plan, x)
-    proof adding_a_strip(sums[x], under, plan.down.count, earlier, row, plan, x, y)
+    under = sums_under(row, format, plan, x)
+    proof adding_a_strip(sums[x], under, plan.down.count, earlier, row, format, plan, x, y)
     sums[x].add(under, plan.down.count)
   }
 }
@@ -114,41 +149,52 @@ fn continue_row(edit sums: [Totals], row: [u8], plan: Plan, y: Position, earlier
 fn finish_row(
   edit sums: [Totals],
   row: [u8],
+  format: Format,
   plan: Plan,
   y: Position,
   share: Position,
   earlier: History,
 ) -> List<u8> {
-  proved require row.size == plan.source.width * pixel_size, all_hold_totals(sums, earlier, plan, y)
+  proved require row.size == plan.source.width * bytes_per_pixel(format),
+    all_hold_totals(sums, earlier, format, plan, y)
   proved require share
     == (y + 1) * plan.down.length - (earlier.size - plan.down.start) * plan.down.count
   proved require share <= plan.down.count
   claim never panics
-  claim result.size == 4 * sums.size and is_ideal_row(result, earlier + [row], plan, y)
-  claim all_hold_totals(sums, earlier + [row], plan, y + 1)
+  claim result.size == sums.size * bytes_per_pixel(format)
+    and is_ideal_row(result, earlier + [row], format, plan, y)
+  claim all_hold_totals(sums, earlier + [row], format, plan, y + 1)
 
   rest = plan.down.count - share
   prove overlap(plan.down, y, earlier.size) == share
     and overlap(plan.down, y + 1, earlier.size) == rest
   prove covered(plan.down, y, earlier.size + 1) == plan.down.length
   var bytes = List<u8>()
-  bytes.reserve(sums.size * pixel_size)
+  bytes.reserve(sums.size * format.pixel_size())
   for x in 0..sums.size {
-    invariant bytes.size == 4 * x
-    invariant every done in 0..x { is_ideal_pixel(bytes, earlier + [row], plan, done, y) }
-    invariant every done in 0..x { holds_totals(sums[done], earlier + [row], plan, done, y + 1) }
-    invariant every later in x..sums.size { holds_totals(sums[later], earlier, plan, later, y) }
+    invariant bytes.size == x * bytes_per_pixel(format)
+    invariant every done in 0..x {
+      is_ideal_pixel(bytes, earlier + [row], format, plan, done, y)
+    }
 
-    under = sums_under(row, plan, x)
-    proof adding_a_strip(sums[x], under, share, earlier, row, plan, x, y)
+    invariant every done in 0..x {
+      holds_totals(sums[done], earlier + [row], format, plan, done, y + 1)
+    }
+
+    invariant every later in x..sums.size {
+      holds_totals(sums[later], earlier, format, plan, later, y)
+    }
+
+    under = sums_under(row, format, plan, x)
+    proof adding_a_strip(sums[x], under, share, earlier, row, format, plan, x, y)
     sums[x].add(under, share)
-    prove holds_totals(sums[x], earlier + [row], plan, x, y)
-    sums[x].average().append_to(edit bytes)
-    prove is_ideal_pixel(bytes, earlier + [row], plan, x, y)
+    prove holds_totals(sums[x], earlier + [row], format, plan, x, y)
+    sums[x].append_average(format, edit bytes)
+    prove is_ideal_pixel(bytes, earlier + [row], format, plan, x, y)
 
     sums[x] = Totals()
-    proof a_new_row_is_empty(earlier, plan, x, y + 1)
-    proof adding_a_strip(sums[x], under, rest, earlier, row, plan, x, y + 1)
+    proof a_new_row_is_empty(earlier, format, plan, x, y + 1)
+    proof adding_a_strip(sums[x], under, rest, earlier, row, format, plan, x, y + 1)
     sums[x].add(under, rest)
   }
 

@@ -1,13 +1,13 @@
 import ./geometry { Dimensions, Mode }
 import ./model { Image, Small, noise, range }
 
-fn plan_for(image: Image, mode: Mode, width: Int, height: Int) -> Plan {
-  source = Dimensions { width: image[0].size / 4, height: image.size }
+fn plan_for(image: Image, mode: Mode, width: Int, height: Int, format: Format = :rgba8) -> Plan {
+  source = Dimensions { width: image[0].size / format.pixel_size(), height: image.size }
   geometry.plan(source, mode, Dimensions { width, height })
 }
 
-fn shrink(image: Image, plan: Plan) -> Image {
-  var shrinker = Shrinker(plan), output = Image()
+fn shrink(image: Image, plan: Plan, format: Format = :rgba8) -> Image {
+  var shrinker = Shrinker(plan, format), output = Image()
   for row in image {
     finished = shrinker.add_row(row) else continue
     expect finished.index == output.size
@@ -33,7 +33,8 @@ test "what a fill crops away doesn't count" {
 
 test "a row is given as soon as the last source row under it has arrived" {
   image = grays(List.filled(7, [1, 2, 3]))
-  var fit = Shrinker(plan_for(image, :fit, 3, 3)), fill = Shrinker(plan_for(image, :fill, 1, 1))
+  var fit = Shrinker(plan_for(image, :fit, 3, 3), :rgba8)
+  var fill = Shrinker(plan_for(image, :fill, 1, 1), :rgba8)
   expect range(7).filter(y => fit.add_row(image[y]) is not none) == [2, 4, 6]
   expect range(7).filter(y => fill.add_row(image[y]) is not none) == [4]
 }
@@ -41,24 +42,27 @@ test "a row is given as soon as the last source row under it has arrived" {
 test "it agrees with the model" (
   width: Small,
   height: Small,
+  format: Format,
   mode: Mode,
   box: (Small, Small),
   seed: u64,
 ) {
-  image = noise(width, height, seed)
-  plan = plan_for(image, mode, box.0, box.1)
-  expect shrink(image, plan) == model.shrink(image, plan)
+  image = noise(width, height, format, seed)
+  plan = plan_for(image, mode, box.0, box.1, format)
+  expect shrink(image, plan, format) == model.shrink(image, format, plan)
 }
 
 test "a solid color stays the same" (
   width: Small,
   height: Small,
+  format: Format,
   mode: Mode,
   box: (Small, Small),
-  color: [u8; 4],
+  bytes: [u8; 8],
 ) {
+  color = bytes[..format.pixel_size()]
   image = List.filled(height, range(width).flat_map(_ => color))
-  plan = plan_for(image, mode, box.0, box.1)
+  plan = plan_for(image, mode, box.0, box.1, format)
   solid_row = range(plan.output().width).flat_map(_ => color)
-  expect shrink(image, plan) == List.filled(plan.output().height, solid_row)
+  expect shrink(image, plan, format) == List.filled(plan.output().height, solid_row)
 }

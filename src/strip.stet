@@ -4,38 +4,39 @@
 // Every edge then falls on a whole unit, so nothing is rounded before the final average.
 part proofs/strip
 
+import ./formats { Format }
 import ./geometry { Axis, Plan, Position, Side }
-import ./ideal { Quantity, amount, overlap, row_total }
-import ./pixel { Sums, pixel_at, pixel_size }
+import ./ideal { Quantity, amount, bytes_per_pixel, overlap, row_total }
+import ./pixel { Sums, pixel_at }
 
-pub fn sums_under(row: [u8], plan: Plan, x: Position) -> Sums {
-  proved require x < plan.across.count, row.size == plan.source.width * pixel_size
+pub fn sums_under(row: [u8], format: Format, plan: Plan, x: Position) -> Sums {
+  proved require x < plan.across.count, row.size == plan.source.width * bytes_per_pixel(format)
   claim never panics
   claim result.area == plan.across.length
-  claim holds_row_totals(result, row, plan, x)
+  claim holds_row_totals(result, row, format, plan, x)
 
   edges = edges_of(plan.across, x)
   var sums = Sums()
-  sums.add(Sums.of(pixel_at(row, edges.first)), edges.first_share)
-  sums.add(whole_pixels(row, edges.first + 1, edges.last), plan.across.count)
+  sums.add(Sums.of(pixel_at(row, format, edges.first)), edges.first_share)
+  sums.add(whole_pixels(row, format, edges.first + 1, edges.last), plan.across.count)
 
   // If the edge falls between two pixels, `last` may be past the end of the row.
   if edges.last_share > 0 {
-    sums.add(Sums.of(pixel_at(row, edges.last)), edges.last_share)
+    sums.add(Sums.of(pixel_at(row, format, edges.last)), edges.last_share)
   }
 
   prove every quantity: Quantity {
-    sums.get(quantity) == row_total(row, plan.source.width, plan.across, x, quantity)
+    sums.get(quantity) == row_total(row, format, plan.source.width, plan.across, x, quantity)
   } by {
-    row_total_in_pieces(row, plan.source.width, plan.across, x, edges, quantity)
+    row_total_in_pieces(row, format, plan.source.width, plan.across, x, edges, quantity)
   }
 
   sums
 }
 
-pub spec fn holds_row_totals(sums: Sums, row: [u8], plan: Plan, x: Int) -> Bool {
+pub spec fn holds_row_totals(sums: Sums, row: [u8], format: Format, plan: Plan, x: Int) -> Bool {
   every quantity: Quantity {
-    sums.get(quantity) == row_total(row, plan.source.width, plan.across, x, quantity)
+    sums.get(quantity) == row_total(row, format, plan.source.width, plan.across, x, quantity)
   }
 }
 
@@ -66,14 +67,16 @@ fn edges_of(axis: Axis, output: Position) -> Edges {
   }
 }
 
-fn whole_pixels(row: [u8], from: Position, to: Position) -> Sums {
-  proved require to * pixel_size <= row.size
+fn whole_pixels(row: [u8], format: Format, from: Position, to: Position) -> Sums {
+  proved require to * bytes_per_pixel(format) <= row.size
   claim never panics
   claim result.area == max(to - from, 0)
-  claim every quantity: Quantity { result.get(quantity) == run_total(row, from, to, quantity) }
+  claim every quantity: Quantity {
+    result.get(quantity) == run_total(row, format, from, to, quantity)
+  }
 
   var sums = Sums()
-  for column in from..to { sums.add(Sums.of(pixel_at(row, column)), 1) }
+  for column in from..to { sums.add(Sums.of(pixel_at(row, format, column)), 1) }
 
   sums
 }

@@ -4,11 +4,12 @@ part proofs/talk
 import net
 import tasks
 import server/listener
+import ./formats { Format }
 import ./geometry { max_side }
 import ./ideal_reply {
-  is_error_line, replies_owed, rows_covered, rows_finished_by, rows_owed, rows_read, spells,
+  is_error_line, replies_owed, rows_covered, rows_finished_by, rows_owed, rows_read,
+  source_row_size, spells,
 }
-import ./pixel { pixel_size }
 import ./protocol { Refusal, Request, Version }
 import ./shrinker { Shrinker }
 import ./wire { Wire }
@@ -98,14 +99,14 @@ fn shrink_image(edit connection: listener.Connection, edit wire: Wire, request: 
   // No reply waits for a later source row.
   claim before read_row(now, _, _, size) {
     rows = rows_read(request, old connection.consumed, now.consumed)
-    size == 4 * request.source.width
+    size == source_row_size(request)
       and Wire.send.calls.size == replies_owed(request, rows.size).size
   }
 
   // In the end, it has read just this image, and sent all of its replies.
   claim if succeeds {
     connection.consumed.size
-        == old connection.consumed.size + 4 * request.source.width * request.source.height
+        == old connection.consumed.size + source_row_size(request) * request.source.height
       and Wire.send.calls.size == replies_owed(request, request.source.height).size
   }
 
@@ -120,17 +121,23 @@ fn shrink_image(edit connection: listener.Connection, edit wire: Wire, request: 
   spec earlier = connection.consumed
   wire.send(connection, protocol.promise_line(request))
 
-  var shrinkers = request.versions.map(version => Shrinker(version.plan)), row = List<u8>()
+  var shrinkers = request.versions.map(version => Shrinker(version.plan, request.format))
+  var row = List<u8>()
   spec var rows = List<List<u8>>()
   for y in 0..request.source.height {
     invariant rows.size == y and rows == rows_read(request, earlier, connection.consumed)
-    invariant connection.consumed.size == earlier.size + y * 4 * request.source.width
+    invariant connection.consumed.size == earlier.size + y * source_row_size(request)
     invariant every at in 0..shrinkers.size { has_seen(shrinkers[at], request.versions[at], rows) }
     invariant Wire.send.calls.size == 1 + rows_owed(request.versions, y).size
     invariant Shrinker.add_row.calls.size == let_others_run.calls.size
 
     spec consumed = connection.consumed
-    read_row(edit connection, edit wire, edit row, request.source.width * pixel_size)
+    read_row(
+      edit connection,
+      edit wire,
+      edit row,
+      request.source.width * request.format.pixel_size(),
+    )
     proof reading_a_row(request, earlier, consumed, row, y)
     spec above = rows
     spec rows = rows + [row]
@@ -170,7 +177,7 @@ fn let_others_run() {
 
 // This reads in pieces, because a large `read_exact` that's cut short leaves no way to reply.
 fn read_row(edit connection: listener.Connection, edit wire: Wire, edit row: List<u8>, size: Size) {
-  require size <= max_side * pixel_size
+  require size <= max_side * Format.rgba16.pixel_size()
   claim if succeeds {
     row.size == size and connection.consumed == old connection.consumed + row
   }

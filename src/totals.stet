@@ -1,11 +1,13 @@
 // Adds up the strips under an output pixel, and works out that pixel.
+import ./formats { Format, full }
 import ./geometry { Position, max_side }
-import ./ideal { Color, Quantity, rounded }
-import ./pixel { Pixel, Sums }
+import ./ideal { Color, Quantity, bytes_per_pixel, is_rounded }
+import ./ideal_color { ExactPixel, mean }
+import ./pixel { Sums }
 
 const max_area = max_side * max_side
 
-// Exact totals over some area. One is kept for each output column, so it has to be small.
+// ExactPixel totals over some area. One is kept for each output column, so it has to be small.
 pub type Totals {
   pub readonly area: Int = 0,
   pub readonly alpha: Int = 0,
@@ -16,9 +18,9 @@ pub type Totals {
   green: i128 = 0,
   blue: i128 = 0,
 }
-  claim 0 <= @alpha <= 255 * @area and @area <= max_area
+  claim 0 <= @alpha <= full * @area and @area <= max_area
   claim 0 <= min(@red, min(@green, @blue))
-  claim max(@red, max(@green, @blue)) <= 255 * if @alpha == 0 { @area } else { @alpha }
+  claim max(@red, max(@green, @blue)) <= full * if @alpha == 0 { @area } else { @alpha }
 
 pub fn Totals.new() -> Totals { Totals {} }
 
@@ -70,28 +72,37 @@ pub inline fn Totals.add(edit self, strip: Sums, weight: Position) {
   @blue += i128(strip.blue) * weight
 }
 
-pub fn Totals.average(self) -> Pixel {
-  proved require @area > 0
-  claim never panics
-  claim Int(result.alpha) == rounded(@alpha, @area)
-  claim every color: Color {
-    result.color(color)
-      == if @alpha != 0 {
-        rounded(@get(:weighted(color)), @alpha)
-      } else {
-        rounded(@get(:plain(color)), @area)
-      }
-  }
-
-  // A solid color has to stay the same even if it's fully transparent.
+pub spec fn Totals.average(self) -> ExactPixel {
   weight = if @alpha == 0 { @area } else { @alpha }
-  Pixel {
-    red: nearest(@red, weight),
-    green: nearest(@green, weight),
-    blue: nearest(@blue, weight),
-    alpha: nearest(@alpha, @area),
+  ExactPixel {
+    red: mean(@red, weight),
+    green: mean(@green, weight),
+    blue: mean(@blue, weight),
+    alpha: mean(@alpha, @area),
   }
 }
 
+pub inline fn Totals.append_average(self, format: Format, edit row: List<u8>) {
+  proved require @area > 0
+  claim row.size == old row.size + bytes_per_pixel(format) and (old row).is_prefix_of(row)
+  claim is_rounded(row[old row.size..], format, 0, @average())
+
+  // A solid color has to stay the same even if it's fully transparent.
+  weight = if @alpha == 0 { @area } else { @alpha }
+  append_sample(@red, weight, format, edit row)
+  if format.colors == 3 {
+    append_sample(@green, weight, format, edit row)
+    append_sample(@blue, weight, format, edit row)
+  }
+
+  if format.has_alpha { append_sample(@alpha, @area, format, edit row) }
+}
+
+// Appends the sample that's nearest to the level `total / weight`.
+inline fn append_sample(total: i128, weight: i128, format: Format, edit row: List<u8>) {
+  sample = nearest(total, weight * format.step())
+  if format.sample_size == 1 { row.push(u8(sample)) } else { row.put_be16(u16(sample)) }
+}
+
 // A half is rounded up.
-fn nearest(total: i128, weight: i128) -> u8 { u8((2 * total + weight) / (2 * weight)) }
+inline fn nearest(total: i128, weight: i128) -> i128 { (2 * total + weight) / (2 * weight) }

@@ -1,9 +1,17 @@
-fn rgba(red: u8, green: u8, blue: u8, alpha: u8) -> Pixel { Pixel { red, green, blue, alpha } }
+import ./pixel { pixel_at }
 
-fn mix(parts: [(Pixel, Int)]) -> Pixel {
+fn rgba(red: u8, green: u8, blue: u8, alpha: u8) -> List<u8> { [red, green, blue, alpha] }
+
+fn Totals.bytes(self, format: Format) -> List<u8> {
+  var row = List<u8>()
+  @append_average(format, edit row)
+  row
+}
+
+fn mix(parts: [(List<u8>, Int)]) -> List<u8> {
   var totals = Totals()
-  for (pixel, weight) in parts { totals.add(Sums.of(pixel), weight) }
-  totals.average()
+  for (bytes, weight) in parts { totals.add(Sums.of(pixel_at(bytes, :rgba8, 0)), weight) }
+  totals.bytes(:rgba8)
 }
 
 test "opaque pixels are averaged by their areas, and a half is rounded up" {
@@ -24,10 +32,16 @@ test "a fully transparent area keeps its hidden color" {
   expect mix([(rgba(10, 0, 4, 0), 1), (rgba(20, 0, 8, 255), 0)]) == rgba(10, 0, 4, 0)
 }
 
-test "one color stays the same over the largest area" {
-  pixel = rgba(255, 254, 1, each(0, 1, 254, 255))
+fn largest_area_of(bytes: [u8], format: Format) -> Totals {
   var strip = Sums(), totals = Totals()
-  strip.add(Sums.of(pixel), 1_000_000)
+  strip.add(Sums.of(pixel_at(bytes, format, 0)), 1_000_000)
   totals.add(strip, 1_000_000)
-  expect totals.average() == pixel
+  totals
+}
+
+test "one color stays the same over the largest area" {
+  format = each(Format.all)
+  alpha: u8 = each(0, 1, 254, 255)
+  bytes: List<u8> = [255, 254, 1, alpha, 255, 255, alpha, alpha]
+  expect largest_area_of(bytes, format).bytes(format) == bytes[..format.pixel_size()]
 }

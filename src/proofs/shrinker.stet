@@ -12,22 +12,23 @@ proof fn overlaps_add_up(axis: Axis, output: Int, source: Int) {
     == covered(axis, output, source) + overlap(axis, output, source)
 }
 
-proof fn row_area(row: [u8], columns: Int, across: Axis, x: Int) {
+proof fn row_area(row: [u8], format: Format, columns: Int, across: Axis, x: Int) {
   require x >= 0, columns >= 0
   decreases columns
-  claim row_total(row, columns, across, x, :area) == covered(across, x, columns)
+  claim row_total(row, format, columns, across, x, :area) == covered(across, x, columns)
 
-  if columns > 0 { row_area(row, columns - 1, across, x) }
+  if columns > 0 { row_area(row, format, columns - 1, across, x) }
 }
 
-proof fn total_area(rows: [List<u8>], plan: Plan, x: Int, y: Int) {
+proof fn total_area(rows: [List<u8>], format: Format, plan: Plan, x: Int, y: Int) {
   require 0 <= x < plan.across.count, y >= 0
   decreases rows.size
-  claim total(rows, plan, x, y, :area) == plan.across.length * covered(plan.down, y, rows.size)
+  claim total(rows, format, plan, x, y, :area)
+    == plan.across.length * covered(plan.down, y, rows.size)
 
   if rows.last() is some(row) {
-    total_area(rows[..rows.size - 1], plan, x, y)
-    row_area(row, plan.source.width, plan.across, x)
+    total_area(rows[..rows.size - 1], format, plan, x, y)
+    row_area(row, format, plan.source.width, plan.across, x)
     overlaps_add_up(plan.down, y, rows.size - 1)
   }
 }
@@ -39,16 +40,18 @@ proof fn adding_a_strip(
   share: Int,
   earlier: [List<u8>],
   row: [u8],
+  format: Format,
   plan: Plan,
   x: Int,
   y: Int,
 ) {
   require 0 <= x < plan.across.count, y >= 0, share == overlap(plan.down, y, earlier.size)
-  require holds_totals(sums, earlier, plan, x, y), holds_row_totals(under, row, plan, x)
+  require holds_totals(sums, earlier, format, plan, x, y),
+    holds_row_totals(under, row, format, plan, x)
   claim every quantity: Quantity {
     if sums.keeps(quantity) {
       sums.get(quantity) + share * under.get(quantity)
-        == total(earlier + [row], plan, x, y, quantity)
+        == total(earlier + [row], format, plan, x, y, quantity)
     }
   }
 
@@ -56,10 +59,10 @@ proof fn adding_a_strip(
     == plan.across.length * covered(plan.down, y, earlier.size + 1)
   claim sums.area + under.area * share <= max_side * max_side
 
-  total_area(earlier + [row], plan, x, y)
+  total_area(earlier + [row], format, plan, x, y)
 }
 
-proof fn a_new_row_is_empty(rows: [List<u8>], plan: Plan, x: Int, y: Int) {
+proof fn a_new_row_is_empty(rows: [List<u8>], format: Format, plan: Plan, x: Int, y: Int) {
   require (rows.size - plan.down.start) * plan.down.count <= y * plan.down.length
-  claim every quantity: Quantity { total(rows, plan, x, y, quantity) == 0 }
+  claim every quantity: Quantity { total(rows, format, plan, x, y, quantity) == 0 }
 }

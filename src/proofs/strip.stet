@@ -2,13 +2,13 @@ part of strip
 
 // The lemmas that tie a strip's three pieces to the overlaps in ideal.stet.
 
-spec fn run_total(row: [u8], from: Int, to: Int, quantity: Quantity) -> Int {
+spec fn run_total(row: [u8], format: Format, from: Int, to: Int, quantity: Quantity) -> Int {
   decreases to - from
 
   if to <= from {
     0
   } else {
-    run_total(row, from, to - 1, quantity) + amount(row, to - 1, quantity)
+    run_total(row, format, from, to - 1, quantity) + amount(row, format, to - 1, quantity)
   }
 }
 
@@ -29,6 +29,7 @@ proof fn overlap_in_pieces(axis: Axis, output: Int, source: Int, edges: Edges) {
 
 proof fn row_total_in_pieces(
   row: [u8],
+  format: Format,
   columns: Int,
   across: Axis,
   x: Int,
@@ -37,21 +38,21 @@ proof fn row_total_in_pieces(
 ) {
   require are_edges(edges, across, x)
   decreases columns
-  claim row_total(row, columns, across, x, quantity)
+  claim row_total(row, format, columns, across, x, quantity)
     == (if columns > edges.first {
-      edges.first_share * amount(row, edges.first, quantity)
+      edges.first_share * amount(row, format, edges.first, quantity)
     } else {
       0
     })
-      + across.count * run_total(row, edges.first + 1, min(columns, edges.last), quantity)
+      + across.count * run_total(row, format, edges.first + 1, min(columns, edges.last), quantity)
       + (if columns > edges.last {
-        edges.last_share * amount(row, edges.last, quantity)
+        edges.last_share * amount(row, format, edges.last, quantity)
       } else {
         0
       })
 
   if columns > 0 {
-    row_total_in_pieces(row, columns - 1, across, x, edges, quantity)
+    row_total_in_pieces(row, format, columns - 1, across, x, edges, quantity)
     overlap_in_pieces(across, x, columns - 1, edges)
   }
 }

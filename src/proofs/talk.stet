@@ -11,7 +11,7 @@ proof fn covered_rows_are_given(shrinker: Shrinker) {
 }
 
 proof fn reading_a_row(request: Request, earlier: [u8], input: [u8], row: [u8], y: Int) {
-  require y >= 0, row.size == 4 * request.source.width, input.size == earlier.size + y * row.size
+  require y >= 0, row.size == source_row_size(request), input.size == earlier.size + y * row.size
   claim rows_read(request, earlier, input + row) == rows_read(request, earlier, input) + [row]
 }
 

@@ -1,0 +1,21 @@
+// The ways that a pixel can be laid out in bytes.
+
+// A case's name is what a request calls it.
+pub table Format | colors: Int | has_alpha: Bool | sample_size: Int {
+  gray8          | 1           | false           | 1
+  gray16         | 1           | false           | 2
+  rgb8           | 3           | false           | 1
+  rgb16          | 3           | false           | 2
+  rgba8          | 3           | true            | 1
+  rgba16         | 3           | true            | 2
+}
+
+pub inline fn Format.pixel_size(self) -> Int { (@colors + Int(@has_alpha)) * @sample_size }
+
+// In every format, a sample is worked with as a level out of this.
+pub const full = 65_535
+
+// How many levels there are from one of the format's samples to the next.
+pub inline fn Format.step(self) -> Int {
+  if @sample_size == 1 { 257 } else { 1 }
+}
