@@ -19,3 +19,14 @@ pub const full = 65_535
 pub inline fn Format.step(self) -> Int {
   if @sample_size == 1 { 257 } else { 1 }
 }
+
+pub data Background { red: u8, green: u8, blue: u8 }
+
+// How the source's pixels become a version's. `on` is the background, if one was asked for.
+pub data Conversion { from: Format, to: Format, on: Background? = none }
+
+// Without alpha there's always a background, or a hidden color would show.
+pub fn Conversion.background(self) -> Background? {
+  if @to.has_alpha { return @on }
+  @on else Background { red: 255, green: 255, blue: 255 }
+}

@@ -2,9 +2,9 @@
 // code that it judges.
 part proofs/ideal
 
-import ./formats { Format }
+import ./formats { Conversion, Format }
 import ./geometry { Axis, Plan }
-import ./ideal_color { ExactPixel, Fraction, mean, rounded }
+import ./ideal_color { ExactPixel, Fraction, background_of, converted, mean, rounded }
 
 // Where each color is among a pixel's samples, unless it's gray.
 pub table Color | offset: Int {
@@ -138,27 +138,29 @@ pub spec fn is_rounded(output: [u8], format: Format, x: Int, exact: ExactPixel) 
     and alpha_at(output, format, x) == at_depth(exact.alpha, format)
 }
 
-// Every pixel of `output` is the average of the area under it, and all of that area is in `rows`.
+// Every pixel of `output` is the average of the area under it, converted and then rounded, and all
+// of that area is in `rows`.
 pub spec fn is_ideal_row(
   output: [u8],
   rows: [List<u8>],
-  format: Format,
+  conversion: Conversion,
   plan: Plan,
   y: Int,
 ) -> Bool {
-  every x in 0..plan.across.count { is_ideal_pixel(output, rows, format, plan, x, y) }
+  every x in 0..plan.across.count { is_ideal_pixel(output, rows, conversion, plan, x, y) }
 }
 
 pub spec fn is_ideal_pixel(
   output: [u8],
   rows: [List<u8>],
-  format: Format,
+  conversion: Conversion,
   plan: Plan,
   x: Int,
   y: Int,
 ) -> Bool {
-  total(rows, format, plan, x, y, :area) == plan.across.length * plan.down.length
-    and is_rounded(output, format, x, average(rows, format, plan, x, y))
+  exact = converted(average(rows, conversion.from, plan, x, y), conversion)
+  total(rows, conversion.from, plan, x, y, :area) == plan.across.length * plan.down.length
+    and is_rounded(output, conversion.to, x, exact)
 }
 
 // The two promises about color follow from that definition.
@@ -185,7 +187,7 @@ pub proof fn a_solid_color_stays(
   y: Int,
   sample: [u8],
 ) {
-  require is_ideal_pixel(output, rows, format, plan, x, y),
+  require is_ideal_pixel(output, rows, Conversion { from: format, to: format }, plan, x, y),
     is_solid(rows, format, plan.source.width, sample)
   claim is_same_pixel(format, output, x, sample, 0)
 
@@ -220,20 +222,21 @@ pub proof fn hidden_colors_never_show(
   a: [List<u8>],
   b_output: [u8],
   b: [List<u8>],
-  format: Format,
+  conversion: Conversion,
   plan: Plan,
   x: Int,
   y: Int,
 ) {
-  require is_ideal_pixel(a_output, a, format, plan, x, y),
-    is_ideal_pixel(b_output, b, format, plan, x, y)
-  require differ_only_in_hidden_colors(a, b, format, plan.source.width)
-  claim looks_same(a_output, b_output, format, x)
+  require is_ideal_pixel(a_output, a, conversion, plan, x, y),
+    is_ideal_pixel(b_output, b, conversion, plan, x, y)
+  require differ_only_in_hidden_colors(a, b, conversion.from, plan.source.width)
+  claim looks_same(a_output, b_output, conversion.to, x)
 
-  visible_total(a, b, format, plan, x, y, :alpha)
+  visible_total(a, b, conversion.from, plan, x, y, :alpha)
   prove every color: Color {
-    total(a, format, plan, x, y, :weighted(color)) == total(b, format, plan, x, y, :weighted(color))
+    total(a, conversion.from, plan, x, y, :weighted(color))
+      == total(b, conversion.from, plan, x, y, :weighted(color))
   } by {
-    visible_total(a, b, format, plan, x, y, :weighted(color))
+    visible_total(a, b, conversion.from, plan, x, y, :weighted(color))
   }
 }

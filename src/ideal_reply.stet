@@ -54,11 +54,11 @@ pub spec fn spells(bytes: [u8], reply: Reply, request: Request, rows: [List<u8>]
   match reply {
     :promise => bytes == "ok".bytes + promised_sizes(request.versions) + "\n".bytes
     :row(version, y) => {
-      size = version.plan.across.count * bytes_per_pixel(request.format)
+      size = version.plan.across.count * bytes_per_pixel(version.conversion.to)
       heading = row_heading(version.label, y, size)
       bytes.size == heading.size + size
         and bytes[..heading.size] == heading
-        and is_ideal_row(bytes[heading.size..], rows, request.format, version.plan, y)
+        and is_ideal_row(bytes[heading.size..], rows, version.conversion, version.plan, y)
     }
     :done => bytes == "done\n".bytes
   }

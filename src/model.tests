@@ -1,6 +1,6 @@
 // A slow, plain version of the whole server, for tests. It calls none of the server's code.
 import random
-import ./formats { Format }
+import ./formats { Background, Conversion, Format }
 import ./geometry { Axis, Dimensions, Mode, Plan }
 
 pub type Image = List<List<u8>>
@@ -69,7 +69,7 @@ pub fn Job.turns(self) -> List<Turn> {
     plan = plan_for(Dimensions { width: @width, height: @height }, box)
     line.add(" {labels[at]}={box.mode.name}:{box.width}x{box.height}")
     promise.add(" {labels[at]}={plan.across.count}x{plan.down.count}")
-    for y, row in shrink(image, format, plan) {
+    for y, row in shrink(image, Conversion { from: format, to: format }, plan) {
       last_under = source_of(plan.down, (y + 1) * plan.down.length - 1)
       turns[last_under].reply.extend(concat(["row {labels[at]} {y} {row.size}\n", row]))
     }
@@ -112,8 +112,8 @@ fn scaled(shape: Dimensions, scale: F64) -> Dimensions {
 
 // This enlarges the crop until each output pixel covers a whole block of it, and averages that
 // block.
-pub fn shrink(image: Image, format: Format, plan: Plan) -> Image {
-  pixels = image.map(row => decode(row, format))
+pub fn shrink(image: Image, conversion: Conversion, plan: Plan) -> Image {
+  pixels = image.map(row => decode(row, conversion.from))
   range(plan.down.count).map(y => range(plan.across.count).flat_map(x => {
     var block = List<List<Int>>()
     for fine_y in y * plan.down.length..(y + 1) * plan.down.length {
@@ -122,25 +122,67 @@ pub fn shrink(image: Image, format: Format, plan: Plan) -> Image {
       }
     }
 
-    encode(average(block), format)
+    convert(average(block, largest_sample(conversion.from)), conversion)
   }))
 }
 
 // The source pixel that a pixel of the enlarged crop comes from.
 fn source_of(axis: Axis, fine: Int) -> Int { axis.start + fine / axis.count }
 
-fn average(block: [List<Int>]) -> List<Int> {
+// Red, green, blue and alpha, each from 0 to 1.
+fn average(block: [List<Int>], top: Int) -> List<Ratio> {
   alpha = block.sum(each => each[3])
   colors = range(3).map(channel => {
-    if alpha == 0 { return rounded(block.sum(each => each[channel]), block.size) }
+    if alpha == 0 {
+      return ratio(block.sum(each => each[channel]), block.size * top)
+    }
 
-    rounded(block.sum(each => each[channel] * each[3]), alpha)
+    ratio(block.sum(each => each[channel] * each[3]), alpha * top)
   })
 
-  colors + [rounded(alpha, block.size)]
+  colors + [ratio(alpha, block.size * top)]
 }
 
-fn rounded(total: Int, count: Int) -> Int { nearest(F64(total) / F64(count)) }
+fn convert(take pixel: List<Ratio>, conversion: Conversion) -> List<u8> {
+  if conversion.on is not none or not has_alpha(conversion.to) {
+    on = conversion.on else Background { red: 255, green: 255, blue: 255 }
+    clear = ratio(1, 1).plus(pixel[3].times(ratio(-1, 1)))
+    for channel, behind in [on.red, on.green, on.blue] {
+      pixel[channel] = pixel[channel].times(pixel[3]).plus(ratio(behind, 255).times(clear))
+    }
+
+    pixel[3] = ratio(1, 1)
+  }
+
+  if is_gray(conversion.to) {
+    var gray = ratio(0, 1)
+    for channel, share in [299, 587, 114] {
+      gray = gray.plus(pixel[channel].times(ratio(share, 1000)))
+    }
+
+    pixel[0] = gray
+  }
+
+  top = ratio(largest_sample(conversion.to), 1)
+  encode(pixel.map(sample => sample.times(top).plus(ratio(1, 2)).floor()), conversion.to)
+}
+
+// Floats can't tell a half from what's just short of one in 16 bits.
+data Ratio { above: i128, below: i128 }
+
+fn ratio(above: i128, below: i128) -> Ratio {
+  var divisor = below, rest = above.abs()
+  while rest != 0 { (divisor, rest) = (rest, divisor % rest) }
+  Ratio { above: above / divisor, below: below / divisor }
+}
+
+fn Ratio.times(self, other: Ratio) -> Ratio { ratio(@above * other.above, @below * other.below) }
+
+fn Ratio.plus(self, other: Ratio) -> Ratio {
+  ratio(@above * other.below + other.above * @below, @below * other.below)
+}
+
+fn Ratio.floor(self) -> Int { Int(@above / @below) }
 
 // The nudge takes a half up even where a float falls just short of it.
 fn nearest(value: F64) -> Int { (value + 1e-9).round().to_int() else panic("not a number") }

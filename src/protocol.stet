@@ -1,5 +1,5 @@
 // The words on the wire, which README.md describes.
-import ./formats { Format }
+import ./formats { Conversion, Format }
 import ./geometry { Dimensions, Mode, Plan, Side, max_side }
 import ./ideal_reply { is_error_line, promised_sizes, row_heading }
 import ./shrinker { Row }
@@ -16,7 +16,7 @@ pub type Label = Text where 1 <= it.size <= max_label_size, it.bytes.all(is_labe
 
 fn is_label_byte(byte: u8) -> Bool { byte is 'a'..='z' | 'A'..='Z' | '0'..='9' | '-' | '_' }
 
-pub data Version { label: Label, plan: Plan }
+pub data Version { label: Label, plan: Plan, conversion: Conversion }
 
 pub type Request {
   pub readonly source: Dimensions,
@@ -24,7 +24,9 @@ pub type Request {
   pub readonly versions: List<Version>,
 }
   // Every version is of the image that was announced.
-  claim every version in @versions { version.plan.source == @source }
+  claim every version in @versions {
+    version.plan.source == @source and version.conversion.from == @format
+  }
   // A label says which version a row belongs to.
   claim has_distinct_labels(@versions)
   // These limits bound a request's memory.
@@ -83,7 +85,7 @@ pub fn parse_request(line: [u8]) -> Request {
 
   var versions = List<Version>()
   for size in sizes {
-    version = parse_version(size, source)
+    version = parse_version(size, source, format)
     if versions.any(other => other.label == version.label) { fail Refusal.duplicate_label }
     versions.push(version)
   }
@@ -93,12 +95,13 @@ pub fn parse_request(line: [u8]) -> Request {
   Request { source, format, versions }
 }
 
-fn parse_version(word: Str, source: Dimensions) -> Version {
+fn parse_version(word: Str, source: Dimensions, format: Format) -> Version {
   (name, some(rest)) = word.cut('=') else fail Refusal.bad_request
   (mode_name, some(box)) = rest.cut(':') else fail Refusal.bad_request
   label = Label.of(name) else fail Refusal.bad_label
   mode = Mode.from_name(mode_name) else fail Refusal.bad_mode
-  Version { label, plan: geometry.plan(source, mode, parse_dimensions(box)) }
+  plan = geometry.plan(source, mode, parse_dimensions(box))
+  Version { label, plan, conversion: Conversion { from: format, to: format } }
 }
 
 fn parse_format(name: Str) -> Format { Format.from_name(name) else fail Refusal.bad_format }

@@ -62,7 +62,7 @@ test "a request of any size is read as it was written" (
     label = label_for(at, label_size)
     line.add(" {label}={mode.name}:{box.width}x{box.height}")
     plan = geometry.plan(source, mode, box)
-    expected.push(Version { label, plan })
+    expected.push(Version { label, plan, conversion: Conversion { from: :rgba8, to: :rgba8 } })
     total_width += plan.across.count
   }
 

@@ -2,7 +2,7 @@
 // that strip.stet describes.
 part proofs/shrinker
 
-import ./formats { Format }
+import ./formats { Conversion, Format }
 import ./geometry { Axis, Plan, Position, max_side }
 import ./ideal {
   Quantity, bytes_per_pixel, is_ideal_pixel, is_ideal_row, overlap, row_total, total,
@@ -16,7 +16,7 @@ pub type History = ProofOnly<List<List<u8>>>
 
 pub type Shrinker {
   pub readonly plan: Plan,
-  pub readonly format: Format,
+  pub readonly conversion: Conversion,
   pub readonly rows_taken: Position = 0,
   pub readonly rows_given: Position = 0,
   sums: List<Totals>,  // what has arrived of the area under each pixel of the next output row
@@ -24,7 +24,7 @@ pub type Shrinker {
 }
   claim @seen.size == @rows_taken
   claim if @rows_given < @plan.down.count {
-    all_hold_totals(@sums, @seen, @format, @plan, @rows_given)
+    all_hold_totals(@sums, @seen, @conversion.from, @plan, @rows_given)
   }
   // One row of sums is all that's kept, however tall the image is.
   claim @sums.size == @plan.across.count
@@ -68,28 +68,29 @@ spec fn reach(axis: Axis, pixels: Int) -> Int {
 
 pub data Row { index: Position, bytes: List<u8> }
 
-pub fn Shrinker.new(plan: Plan, format: Format) -> Shrinker {
-  claim result.plan == plan and result.format == format
+pub fn Shrinker.new(plan: Plan, conversion: Conversion) -> Shrinker {
+  claim result.plan == plan and result.conversion == conversion
   claim result.rows_taken == 0 and result.rows_given == 0
 
-  Shrinker { plan, format, sums: List.filled(plan.across.count, Totals()) }
+  Shrinker { plan, conversion, sums: List.filled(plan.across.count, Totals()) }
 }
 
 // Takes the next source row, and returns the output row that it finishes, if there is one. It can't
 // finish two, because nothing is enlarged.
 pub fn Shrinker.add_row(edit self, row: [u8]) -> Row? {
-  require row.size == @plan.source.width * @format.pixel_size(), @rows_taken < @plan.source.height
+  require row.size == @plan.source.width * @conversion.from.pixel_size(),
+    @rows_taken < @plan.source.height
   claim never panics
-  claim @plan == old @plan and @format == old @format and @rows_taken == old @rows_taken + 1
+  claim @plan == old @plan and @conversion == old @conversion and @rows_taken == old @rows_taken + 1
   claim @rows_given == old @rows_given + if result is none { 0 } else { 1 }
   claim if result is some(finished) {
     finished.index == old @rows_given
-      and finished.bytes.size == @plan.output().width * bytes_per_pixel(@format)
+      and finished.bytes.size == @plan.output().width * bytes_per_pixel(@conversion.to)
   }
 
   claim @seen == old @seen + [row]
   claim if result is some(finished) {
-    is_ideal_row(finished.bytes, @seen, @format, @plan, finished.index)
+    is_ideal_row(finished.bytes, @seen, @conversion, @plan, finished.index)
   }
 
   down = @plan.down
@@ -109,11 +110,11 @@ pub fn Shrinker.add_row(edit self, row: [u8]) -> Row? {
   // That gives the share of this row that the definition asks for.
   prove overlap(down, y, earlier.size) == min(remaining, down.count)
   if remaining > down.count {
-    continue_row(edit @sums, row, @format, @plan, y, earlier)
+    continue_row(edit @sums, row, @conversion.from, @plan, y, earlier)
     return none
   }
 
-  bytes = finish_row(edit @sums, row, @format, @plan, y, remaining, earlier)
+  bytes = finish_row(edit @sums, row, @conversion, @plan, y, remaining, earlier)
   @rows_given += 1
   Row { index: y, bytes }
 }
@@ -149,32 +150,33 @@ fn continue_row(
 fn finish_row(
   edit sums: [Totals],
   row: [u8],
-  format: Format,
+  conversion: Conversion,
   plan: Plan,
   y: Position,
   share: Position,
   earlier: History,
 ) -> List<u8> {
-  proved require row.size == plan.source.width * bytes_per_pixel(format),
-    all_hold_totals(sums, earlier, format, plan, y)
+  proved require row.size == plan.source.width * bytes_per_pixel(conversion.from),
+    all_hold_totals(sums, earlier, conversion.from, plan, y)
   proved require share
     == (y + 1) * plan.down.length - (earlier.size - plan.down.start) * plan.down.count
   proved require share <= plan.down.count
   claim never panics
-  claim result.size == sums.size * bytes_per_pixel(format)
-    and is_ideal_row(result, earlier + [row], format, plan, y)
-  claim all_hold_totals(sums, earlier + [row], format, plan, y + 1)
+  claim result.size == sums.size * bytes_per_pixel(conversion.to)
+    and is_ideal_row(result, earlier + [row], conversion, plan, y)
+  claim all_hold_totals(sums, earlier + [row], conversion.from, plan, y + 1)
 
+  format = conversion.from
   rest = plan.down.count - share
   prove overlap(plan.down, y, earlier.size) == share
     and overlap(plan.down, y + 1, earlier.size) == rest
   prove covered(plan.down, y, earlier.size + 1) == plan.down.length
   var bytes = List<u8>()
-  bytes.reserve(sums.size * format.pixel_size())
+  bytes.reserve(sums.size * conversion.to.pixel_size())
   for x in 0..sums.size {
-    invariant bytes.size == x * bytes_per_pixel(format)
+    invariant bytes.size == x * bytes_per_pixel(conversion.to)
     invariant every done in 0..x {
-      is_ideal_pixel(bytes, earlier + [row], format, plan, done, y)
+      is_ideal_pixel(bytes, earlier + [row], conversion, plan, done, y)
     }
 
     invariant every done in 0..x {
@@ -189,8 +191,8 @@ fn finish_row(
     proof adding_a_strip(sums[x], under, share, earlier, row, format, plan, x, y)
     sums[x].add(under, share)
     prove holds_totals(sums[x], earlier + [row], format, plan, x, y)
-    sums[x].append_average(format, edit bytes)
-    prove is_ideal_pixel(bytes, earlier + [row], format, plan, x, y)
+    sums[x].append_pixel(conversion, edit bytes)
+    prove is_ideal_pixel(bytes, earlier + [row], conversion, plan, x, y)
 
     sums[x] = Totals()
     proof a_new_row_is_empty(earlier, format, plan, x, y + 1)

@@ -121,7 +121,7 @@ fn shrink_image(edit connection: listener.Connection, edit wire: Wire, request: 
   spec earlier = connection.consumed
   wire.send(connection, protocol.promise_line(request))
 
-  var shrinkers = request.versions.map(version => Shrinker(version.plan, request.format))
+  var shrinkers = request.versions.map(version => Shrinker(version.plan, version.conversion))
   var row = List<u8>()
   spec var rows = List<List<u8>>()
   for y in 0..request.source.height {

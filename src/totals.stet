@@ -1,8 +1,8 @@
 // Adds up the strips under an output pixel, and works out that pixel.
-import ./formats { Format, full }
+import ./formats { Background, Conversion, Format, full }
 import ./geometry { Position, max_side }
 import ./ideal { Color, Quantity, bytes_per_pixel, is_rounded }
-import ./ideal_color { ExactPixel, mean }
+import ./ideal_color { ExactPixel, converted, mean }
 import ./pixel { Sums }
 
 const max_area = max_side * max_side
@@ -82,19 +82,40 @@ pub spec fn Totals.average(self) -> ExactPixel {
   }
 }
 
-pub inline fn Totals.append_average(self, format: Format, edit row: List<u8>) {
+pub inline fn Totals.append_pixel(self, conversion: Conversion, edit row: List<u8>) {
   proved require @area > 0
-  claim row.size == old row.size + bytes_per_pixel(format) and (old row).is_prefix_of(row)
-  claim is_rounded(row[old row.size..], format, 0, @average())
+  claim row.size == old row.size + bytes_per_pixel(conversion.to) and (old row).is_prefix_of(row)
+  claim is_rounded(row[old row.size..], conversion.to, 0, converted(@average(), conversion))
 
+  shown = if conversion.background() is some(background) { @on(background) } else { self }
+  shown.append_average(conversion.to, edit row)
+}
+
+// The background fills in for all the alpha that the area lacks.
+inline fn Totals.on(self, background: Background) -> Totals {
+  opaque = full * @area
+  weight = i128(opaque - @alpha) * Format.rgb8.step()
+  (red, green, blue) = if @alpha == 0 { (0, 0, 0) } else { (@red, @green, @blue) }
+  Totals {
+    area: @area,
+    alpha: opaque,
+    red: red + background.red * weight,
+    green: green + background.green * weight,
+    blue: blue + background.blue * weight,
+  }
+}
+
+inline fn Totals.append_average(self, format: Format, edit row: List<u8>) {
   // A solid color has to stay the same even if it's fully transparent.
-  weight = if @alpha == 0 { @area } else { @alpha }
-  append_sample(@red, weight, format, edit row)
-  if format.colors == 3 {
-    append_sample(@green, weight, format, edit row)
-    append_sample(@blue, weight, format, edit row)
+  weight: i128 = if @alpha == 0 { @area } else { @alpha }
+  if format.colors == 1 {
+    append_sample(299 * @red + 587 * @green + 114 * @blue, 1000 * weight, format, edit row)
+    return
   }
 
+  append_sample(@red, weight, format, edit row)
+  append_sample(@green, weight, format, edit row)
+  append_sample(@blue, weight, format, edit row)
   if format.has_alpha { append_sample(@alpha, @area, format, edit row) }
 }
 

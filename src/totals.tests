@@ -1,17 +1,19 @@
+import ./geometry { Dimensions }
+import ./model
 import ./pixel { pixel_at }
 
 fn rgba(red: u8, green: u8, blue: u8, alpha: u8) -> List<u8> { [red, green, blue, alpha] }
 
-fn Totals.bytes(self, format: Format) -> List<u8> {
+fn Totals.bytes(self, conversion: Conversion) -> List<u8> {
   var row = List<u8>()
-  @append_average(format, edit row)
+  @append_pixel(conversion, edit row)
   row
 }
 
 fn mix(parts: [(List<u8>, Int)]) -> List<u8> {
   var totals = Totals()
   for (bytes, weight) in parts { totals.add(Sums.of(pixel_at(bytes, :rgba8, 0)), weight) }
-  totals.bytes(:rgba8)
+  totals.bytes(Conversion { from: :rgba8, to: :rgba8 })
 }
 
 test "opaque pixels are averaged by their areas, and a half is rounded up" {
@@ -43,5 +45,22 @@ test "one color stays the same over the largest area" {
   format = each(Format.all)
   alpha: u8 = each(0, 1, 254, 255)
   bytes: List<u8> = [255, 254, 1, alpha, 255, 255, alpha, alpha]
-  expect largest_area_of(bytes, format).bytes(format) == bytes[..format.pixel_size()]
+  expect largest_area_of(bytes, format).bytes(Conversion { from: format, to: format })
+    == bytes[..format.pixel_size()]
+}
+
+test "every conversion is exact over the largest area" (drawn: [u8; 8], on: Background?) {
+  conversion = Conversion { from: each(Format.all), to: each(Format.all), on }
+  dot = Dimensions { width: 1, height: 1 }
+  for bytes in [drawn, [255; 8]] {
+    color = copy bytes[..conversion.from.pixel_size()]
+    expect [largest_area_of(color, conversion.from).bytes(conversion)]
+      == model.shrink([color], conversion, geometry.plan(dot, :fit, dot))
+  }
+}
+
+test "a fully transparent area is exactly the background" (hidden: [u8; 6], on: Background) {
+  totals = largest_area_of(concat([hidden, [0, 0]]), :rgba16)
+  expect totals.bytes(Conversion { from: :rgba16, to: :rgb8, on }) == [on.red, on.green, on.blue]
+  expect totals.bytes(Conversion { from: :rgba16, to: :gray16 }) == [255, 255]
 }

@@ -3,7 +3,9 @@ part of talk
 // The lemmas that tie the loops of `shrink_image` to the replies in ideal_reply.stet.
 
 spec fn has_seen(shrinker: Shrinker, version: Version, rows: [List<u8>]) -> Bool {
-  shrinker.plan == version.plan and shrinker.seen == rows
+  shrinker.plan == version.plan
+    and shrinker.conversion == version.conversion
+    and shrinker.seen == rows
 }
 
 proof fn covered_rows_are_given(shrinker: Shrinker) {
