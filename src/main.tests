@@ -45,6 +45,83 @@ test "versions that finish together are sent in the order asked for" with scenar
   })
 }
 
+fn deep(samples: [u16]) -> List<u8> { samples.flat_map(sample => sample.be_bytes()) }
+
+// The whole reply for versions a, b and so on, which have one row each.
+fn reply_of(promise: Str, rows: [List<u8>]) -> List<u8> {
+  var reply = concat([promise, "\n"])
+  for at, row in rows {
+    reply.extend(concat(["row {"abcd"[at..at + 1]} 0 {row.size}\n", row]))
+  }
+
+  concat([reply, "done\n"])
+}
+
+test "a gray average is rounded once, at each version's depth" with scenarios {
+  line = "shrink 2x1:gray8 a=fit:1x1 b=fit:1x1,as=gray16 c=fit:1x1,as=rgba8\n"
+  with_server(() => {
+    expect send("a", concat([line, [10, 11]]))
+      == reply_of("ok a=1x1 b=1x1 c=1x1", [[11], [0x0a, 0x8b], [11, 11, 11, 255]])
+  })
+}
+
+test "16-bit samples may come a byte at a time, and the next image has its own format"
+    with scenarios {
+  sent = concat([
+    "shrink 2x1:rgb16 a=fit:1x1 b=fit:1x1,as=rgb8\n",
+    deep([255, 65280, 0, 255, 65280, 200]),
+  ])
+  with_server(() => {
+    expect sent.flat_map(byte => send("a", [byte]))
+      == reply_of("ok a=1x1 b=1x1", [[0x00, 0xff, 0xff, 0x00, 0x00, 0x64], [1, 254, 0]])
+    expect send("a", concat(["shrink 1x1 a=fit:1x1\n", [1, 2, 3, 4]]))
+      == reply_of("ok a=1x1", [[1, 2, 3, 4]])
+  })
+}
+
+test "gray weighs the colors, and a background doesn't show through an opaque image"
+    with scenarios {
+  line = "shrink 3x1:rgb8 a=fit:3x1,as=gray8 b=fill:1x1,on=123456\n"
+  with_server(() => {
+    expect send("a", concat([line, [255, 0, 0, 0, 255, 0, 0, 0, 250]]))
+      == reply_of("ok a=3x1 b=1x1", [[76, 150, 29], [0, 255, 0]])
+  })
+}
+
+test "each version has its own background, which is white where alpha is dropped" with scenarios {
+  line = "shrink 2x1 a=fit:1x1 b=fit:1x1,as=rgb8 c=fit:1x1,on=0000FF d=fit:1x1,on=000000,as=gray8\n"
+  with_server(() => {
+    expect send("a", concat([line, [255, 0, 0, 255, 0, 255, 0, 0]]))
+      == reply_of("ok a=1x1 b=1x1 c=1x1 d=1x1", [
+        [255, 0, 0, 128],
+        [255, 128, 128],
+        [128, 0, 128, 255],
+        [38],
+      ])
+  })
+}
+
+test "a hidden color is kept along with alpha, and never shown without it" with scenarios {
+  line = "shrink 1x1:rgba16 a=fit:1x1,as=rgba8 b=fit:1x1,as=rgb8 c=fit:1x1,as=rgb16,on=102030\n"
+  with_server(() => {
+    expect send("a", concat([line, deep([2570, 5140, 7710, 0])]))
+      == reply_of("ok a=1x1 b=1x1 c=1x1", [
+        [10, 20, 30, 0],
+        [255, 255, 255],
+        deep([4112, 8224, 12336]),
+      ])
+  })
+}
+
+test "a bad format or option is refused in place of the promise" with scenarios {
+  with_server(() => {
+    expect send("a", "shrink 4x4:cmyk8 a=fit:2x2\n")
+      == "error bad_format a format is gray8, gray16, rgb8, rgb16, rgba8 or rgba16\n"
+    expect send("b", "shrink 4x4 a=fit:2x2,\n")
+      == "error bad_option the options are as=FORMAT and on=RRGGBB, each once at most\n"
+  })
+}
+
 test "each line and each row that's sent gets the model's reply" (job: Job) with scenarios {
   with_server(() => {
     for turn in job.turns() { expect send("a", turn.sent) == turn.reply }
@@ -438,6 +515,20 @@ test "a client whose second image is refused can send all of it before it reads"
     ending = client.end_with(:sends_a_refused_scan)
     expect client.read(0s) == ending
     expect client.received == client.owed
+  })
+}
+
+test "an image that ends inside a sample is truncated" with scenarios {
+  with_server(() => {
+    var client = SlowClient.connect()
+    client.send(concat(["shrink 1x2:gray16 a=fit:1x2\n", [1, 2, 3]]))
+    Net.shutdown(client.socket)
+    expect client.read(0s) == :closed
+    expect client.received == concat([
+      "ok a=1x2\nrow a 0 2\n",
+      [1, 2],
+      "error truncated the image ended before its last row\n",
+    ])
   })
 }
 

@@ -1,4 +1,5 @@
 // A slow, plain version of the whole server, for tests. It calls none of the server's code.
+import codec
 import random
 import ./formats { Background, Conversion, Format }
 import ./geometry { Axis, Dimensions, Mode, Plan }
@@ -50,7 +51,26 @@ pub fn noise(width: Small, height: Small, format: Format, seed: u64) -> Image {
 pub data Job { width: Small, height: Small, format: Format?, seed: u64, boxes: List<Wanted> }
   where 1 <= boxes.size <= labels.size
 
-pub data Wanted { mode: Mode, width: Small, height: Small }
+pub data Wanted { mode: Mode, width: Small, height: Small, options: Options }
+
+pub data Options { to: Format?, on: Background?, is_reversed: Bool, is_uppercase: Bool }
+
+// What follows a box.
+pub fn Options.spelled(self) -> Text {
+  var options = List<Text>()
+  if @to is some(format) { options.push(",as={format.name}") }
+  if @on is some(on) {
+    digits = codec.hex([on.red, on.green, on.blue])
+    options.push(",on={if @is_uppercase { digits.upper_ascii() } else { digits }}")
+  }
+
+  if @is_reversed { options.reverse() }
+  options.join("")
+}
+
+pub fn Options.conversion(self, from: Format) -> Conversion {
+  Conversion { from, to: @to else from, on: @on }
+}
 
 // These are out of order, and two differ only in case.
 const labels: List<Text> = ["m", "z-9", "M", "a_"]
@@ -67,9 +87,9 @@ pub fn Job.turns(self) -> List<Turn> {
   if @format is not none { line.add(":{format.name}") }
   for at, box in @boxes {
     plan = plan_for(Dimensions { width: @width, height: @height }, box)
-    line.add(" {labels[at]}={box.mode.name}:{box.width}x{box.height}")
+    line.add(" {labels[at]}={box.mode.name}:{box.width}x{box.height}{box.options.spelled()}")
     promise.add(" {labels[at]}={plan.across.count}x{plan.down.count}")
-    for y, row in shrink(image, Conversion { from: format, to: format }, plan) {
+    for y, row in shrink(image, box.options.conversion(format), plan) {
       last_under = source_of(plan.down, (y + 1) * plan.down.length - 1)
       turns[last_under].reply.extend(concat(["row {labels[at]} {y} {row.size}\n", row]))
     }

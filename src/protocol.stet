@@ -1,5 +1,6 @@
 // The words on the wire, which README.md describes.
-import ./formats { Conversion, Format }
+import codec
+import ./formats { Background, Conversion, Format }
 import ./geometry { Dimensions, Mode, Plan, Side, max_side }
 import ./ideal_reply { is_error_line, promised_sizes, row_heading }
 import ./shrinker { Row }
@@ -46,6 +47,7 @@ pub type Refusal =
   | bad_label
   | bad_mode
   | bad_format
+  | bad_option
   | duplicate_label
   | too_many_sizes
   | too_wide
@@ -61,6 +63,7 @@ table explain(refusal: Refusal) -> Text {
   :bad_label       => "a label is 1 to {max_label_size} letters, digits, - or _"
   :bad_mode        => "the mode is fit or fill"
   :bad_format      => "a format is gray8, gray16, rgb8, rgb16, rgba8 or rgba16"
+  :bad_option      => "the options are as=FORMAT and on=RRGGBB, each once at most"
   :duplicate_label => "each size needs a label of its own"
   :too_many_sizes  => "ask for at most {max_versions} sizes"
   :too_wide        => "the versions' widths may add up to at most {max_total_width}"
@@ -71,7 +74,7 @@ table explain(refusal: Refusal) -> Text {
   :shutting_down   => "the server is stopping, so try again later"
 }
 
-// Reads a line such as "shrink 4000x3000 list=fit:200x200 tile=fill:64x64".
+// Reads a line such as "shrink 4000x3000:rgb16 list=fit:200x200,as=rgb8 tile=fill:64x64".
 pub fn parse_request(line: [u8]) -> Request {
   claim never panics
 
@@ -84,24 +87,41 @@ pub fn parse_request(line: [u8]) -> Request {
   if sizes.size > max_versions { fail Refusal.too_many_sizes }
 
   var versions = List<Version>()
-  for size in sizes {
-    version = parse_version(size, source, format)
-    if versions.any(other => other.label == version.label) { fail Refusal.duplicate_label }
-    versions.push(version)
-  }
+  for size in sizes { versions.push(parse_version(size, source, format, versions)) }
 
   total_width = versions.sum(version => version.plan.output().width)
   if total_width > max_total_width { fail Refusal.too_wide }
   Request { source, format, versions }
 }
 
-fn parse_version(word: Str, source: Dimensions, format: Format) -> Version {
+fn parse_version(word: Str, source: Dimensions, format: Format, earlier: [Version]) -> Version {
   (name, some(rest)) = word.cut('=') else fail Refusal.bad_request
-  (mode_name, some(box)) = rest.cut(':') else fail Refusal.bad_request
+  (mode_name, some(details)) = rest.cut(':') else fail Refusal.bad_request
+  (box, options) = details.cut(',')
   label = Label.of(name) else fail Refusal.bad_label
   mode = Mode.from_name(mode_name) else fail Refusal.bad_mode
   plan = geometry.plan(source, mode, parse_dimensions(box))
-  Version { label, plan, conversion: Conversion { from: format, to: format } }
+  if earlier.any(other => other.label == label) { fail Refusal.duplicate_label }
+  Version { label, plan, conversion: parse_options(options, format) }
+}
+
+fn parse_options(text: Str?, from: Format) -> Conversion {
+  options = text else return Conversion { from, to: from }
+  var to: Format? = none, on: Background? = none
+  for option in options.split(',') {
+    match option.cut('=') {
+      ("as", some(name)) if to is none => to = parse_format(name)
+      ("on", some(digits)) if on is none => on = parse_background(digits)
+      else => fail Refusal.bad_option
+    }
+  }
+
+  Conversion { from, to: to else from, on }
+}
+
+fn parse_background(digits: Str) -> Background {
+  some([red, green, blue]) = codec.from_hex(digits) else fail Refusal.bad_option
+  Background { red, green, blue }
 }
 
 fn parse_format(name: Str) -> Format { Format.from_name(name) else fail Refusal.bad_format }

@@ -1,3 +1,5 @@
+import ./model { Options }
+
 fn answer(line: [u8]) -> Text {
   request = parse_request(line) catch refusal { return refusal.name }
   promise_line(request)
@@ -37,6 +39,57 @@ test "the image's format is one of the six, and its dimensions are checked first
   expect answer("shrink 0x4:{bad} a=fit:2x2") == "bad_dimensions"
 }
 
+test "a version's format is one of the six" {
+  expect answer("shrink 4x4 a=fit:2x2,as={each("", "cmyk8", "RGB8", "rgb8=")}") == "bad_format"
+}
+
+test "an option is known, whole and given once" {
+  bad = each(
+    "",
+    "as",
+    "on",
+    "=",
+    "AS=rgb8",
+    "as=rgb8,",
+    ",as=rgb8",
+    "as=rgb8,as=rgb8",
+    "on=000000,as=rgb8,on=000000",
+  )
+  expect answer("shrink 4x4 a=fit:2x2,{bad}") == "bad_option"
+}
+
+test "a background is six hex digits" {
+  bad = each(
+    "",
+    "fff",
+    "ffff",
+    "+fffff",
+    "0xffff",
+    "ff_fff",
+    "fffffg",
+    "ffffé",
+    "fffffff",
+    "ffffffff",
+  )
+  expect answer("shrink 4x4 a=fit:2x2,on={bad}") == "bad_option"
+}
+
+test "a word's options are checked after the rest of it, and from the left" {
+  expect answer("shrink 4x4 a=fit,as=cmyk8") == "bad_request"
+  expect answer("shrink 4x4 a,b=fit:2x2,as=cmyk8") == "bad_label"
+  expect answer("shrink 4x4 a=fit,as=rgb8:2x2,") == "bad_mode"
+  expect answer("shrink 4x4 a=fit:{each("0x2", "2x2:rgb8")},as=cmyk8") == "bad_dimensions"
+  expect answer("shrink 4x4 a=fit:2x2 a=fit:2x2,{each("", "as=cmyk8")}") == "duplicate_label"
+  expect answer("shrink 4x4 a=fit:2x2,as=RGB8,on=fff") == "bad_format"
+  expect answer("shrink 4x4 a=fit:2x2,{each("dpi=300", "as=rgb8")},as=cmyk8") == "bad_option"
+}
+
+test "the leftmost faulty word decides, and the widths are added up last" {
+  expect answer("shrink 4x4:cmyk8 a=zoom:2x2") == "bad_format"
+  expect answer("shrink 4x4 a=fit:2x2, b=zoom:2x2") == "bad_option"
+  expect answer("shrink 200000x1 a=fit:200000x1,as=cmyk8") == "bad_format"
+}
+
 test "a request may have 32 sizes" {
   sizes = List.filled_by(33, i => "v{i}=fit:2x2")
   expect answer("shrink 4x4 {sizes[..32].join(" ")}").starts_with("ok ")
@@ -55,14 +108,17 @@ fn label_for(at: Size, size: LabelSize) -> Text { "azAZ09-_".repeat(4)[..size - 
 
 test "a request of any size is read as it was written" (
   source: Dimensions,
-  sizes: [(LabelSize, Mode, Dimensions); 3],
+  named: Format?,
+  sizes: [(LabelSize, Mode, Dimensions, Options); 3],
 ) {
   var line = "shrink {source.width}x{source.height}", expected = List<Version>(), total_width = 0
-  for at, (label_size, mode, box) in sizes {
+  format = named else Format.rgba8
+  if named is not none { line.add(":{format.name}") }
+  for at, (label_size, mode, box, options) in sizes {
     label = label_for(at, label_size)
-    line.add(" {label}={mode.name}:{box.width}x{box.height}")
+    line.add(" {label}={mode.name}:{box.width}x{box.height}{options.spelled()}")
     plan = geometry.plan(source, mode, box)
-    expected.push(Version { label, plan, conversion: Conversion { from: :rgba8, to: :rgba8 } })
+    expected.push(Version { label, plan, conversion: options.conversion(format) })
     total_width += plan.across.count
   }
 
@@ -70,10 +126,11 @@ test "a request of any size is read as it was written" (
     expect answer(line) == "too_wide"
   } else {
     request = parse_request(line)
-    expect request.source == source and request.versions == expected
+    expect request.source == source and request.format == format and request.versions == expected
   }
 }
 
 test "any line gets a one-line answer" (size: Text) {
   expect answer("shrink 40x30 {size}").lines().size == 1
+  expect answer("shrink 40x30 a=fit:2x2,{size}").lines().size == 1
 }
