@@ -123,7 +123,7 @@ spec fn average_color(
 }
 
 // The nearest value at the format's depth, out of 65,535.
-spec fn at_depth(value: Fraction, format: Format) -> Int {
+pub spec fn at_depth(value: Fraction, format: Format) -> Int {
   if is_16_bit(format) {
     rounded(65_535 * value.numerator, value.denominator)
   } else {

@@ -1,34 +1,54 @@
-// Reads pixels and adds them up, with each one's color counting for as much as it's opaque.
+// Reads, writes and adds up pixels, with each one's color counting for as much as it's opaque.
 import ./formats { Format, full }
 import ./geometry { Position, max_side }
-import ./ideal { Color, Quantity, alpha_at, bytes_per_pixel, color_at }
+import ./ideal { Color, Quantity, alpha_at, at_depth, color_at }
+import ./ideal_color { ExactPixel }
 
-// These are levels out of `full`. The color isn't premultiplied. Where alpha is 0, it's the pixel's
-// hidden color.
+// These are samples at some format's depth. The color isn't premultiplied. Where alpha is 0, it's
+// the pixel's hidden color.
 pub data Pixel { red: u16, green: u16, blue: u16, alpha: u16 }
 
 pub inline fn pixel_at(row: [u8], format: Format, column: Position) -> Pixel {
-  proved require (column + 1) * bytes_per_pixel(format) <= row.size
+  proved require (column + 1) * format.pixel_size <= row.size
   claim never panics
-  claim Int(result.alpha) == alpha_at(row, format, column)
-  claim every color: Color { result.color(color) == color_at(row, format, column, color) }
+  claim result.alpha * format.alpha_step() == alpha_at(row, format, column)
+  claim every color: Color {
+    result.color(color) * format.step() == color_at(row, format, column, color)
+  }
 
-  at = column * format.pixel_size()
-  first = level_at(row, format, at)
+  at = column * format.pixel_size
+  bytes = row[at..at + format.pixel_size]
+  first = sample_of(bytes, format, 0)
   if format.colors == 1 {
-    return Pixel { red: first, green: first, blue: first, alpha: full }
+    return Pixel { red: first, green: first, blue: first, alpha: 1 }
   }
 
   Pixel {
     red: first,
-    green: level_at(row, format, at + format.sample_size),
-    blue: level_at(row, format, at + 2 * format.sample_size),
-    alpha: if format.has_alpha { level_at(row, format, at + 3 * format.sample_size) } else { full },
+    green: sample_of(bytes, format, 1),
+    blue: sample_of(bytes, format, 2),
+    alpha: if format.has_alpha { sample_of(bytes, format, 3) } else { 1 },
   }
 }
 
-inline fn level_at(row: [u8], format: Format, at: Size) -> u16 {
-  if format.sample_size == 1 { u16(row[at] * format.step()) } else { row.load_be16(at) }
+inline fn sample_of(bytes: [u8], format: Format, index: Size) -> u16 {
+  if format.sample_size == 1 { bytes[index] } else { bytes.load_be16(2 * index) }
+}
+
+// A gray format keeps the red.
+pub inline fn Pixel.append_to(self, format: Format, edit row: List<u8>) {
+  match format {
+    :gray8 => row.push(u8(@red))
+    :rgb8 => row.extend([u8(@red), u8(@green), u8(@blue)])
+    :rgba8 => row.extend([u8(@red), u8(@green), u8(@blue), u8(@alpha)])
+    :gray16 => row.put_be16(@red)
+    :rgb16 | :rgba16 => {
+      row.put_be16(@red)
+      row.put_be16(@green)
+      row.put_be16(@blue)
+      if format.has_alpha { row.put_be16(@alpha) }
+    }
+  }
 }
 
 pub spec fn Pixel.color(self, color: Color) -> Int {
@@ -37,6 +57,13 @@ pub spec fn Pixel.color(self, color: Color) -> Int {
     :green => @green
     :blue => @blue
   }
+}
+
+pub spec fn Pixel.is_nearest_to(self, exact: ExactPixel, format: Format) -> Bool {
+  @red * format.step() == at_depth(exact.red, format)
+    and @green * format.step() == at_depth(exact.green, format)
+    and @blue * format.step() == at_depth(exact.blue, format)
+    and @alpha * format.alpha_step() == at_depth(exact.alpha, format)
 }
 
 // Exact totals over part of one source row.
@@ -89,7 +116,7 @@ pub fn Sums.of(pixel: Pixel) -> Sums {
   }
 }
 
-pub inline fn Sums.add(edit self, other: Sums, weight: Size) {
+pub inline fn Sums.add(edit self, other: Sums, weight: Position) {
   proved require @area + other.area * weight <= max_side
   claim never panics
   claim @area == old @area + other.area * weight
@@ -105,4 +132,20 @@ pub inline fn Sums.add(edit self, other: Sums, weight: Size) {
   @plain_red += other.plain_red * weight
   @plain_green += other.plain_green * weight
   @plain_blue += other.plain_blue * weight
+}
+
+// Turns sums of a format's samples into sums of levels, which is quicker than turning each sample.
+pub inline fn Sums.in_levels(self, format: Format) -> Sums {
+  step = format.step()
+  alpha_step = format.alpha_step()
+  Sums {
+    area: @area,
+    alpha: @alpha * alpha_step,
+    red: @red * (step * alpha_step),
+    green: @green * (step * alpha_step),
+    blue: @blue * (step * alpha_step),
+    plain_red: @plain_red * step,
+    plain_green: @plain_green * step,
+    plain_blue: @plain_blue * step,
+  }
 }

@@ -1,6 +1,7 @@
-fn second_pixel(format: Format) -> [u16; 4] {
-  pixel = pixel_at(List.filled(format.pixel_size(), u8(0)) + [1, 2, 3, 4, 5, 6, 7, 8], format, 1)
-  [pixel.red, pixel.green, pixel.blue, pixel.alpha]
+fn second_pixel(format: Format) -> [Int; 4] {
+  pixel = pixel_at(List.filled(format.pixel_size, u8(0)) + [1, 2, 3, 4, 5, 6, 7, 8], format, 1)
+  levels = Sums.of(pixel).in_levels(format)
+  [levels.plain_red, levels.plain_green, levels.plain_blue, levels.alpha]
 }
 
 test "a pixel's samples are red, green, blue and alpha, with the high byte first" {

@@ -78,7 +78,7 @@ pub fn Shrinker.new(plan: Plan, conversion: Conversion) -> Shrinker {
 // Takes the next source row, and returns the output row that it finishes, if there is one. It can't
 // finish two, because nothing is enlarged.
 pub fn Shrinker.add_row(edit self, row: [u8]) -> Row? {
-  require row.size == @plan.source.width * @conversion.from.pixel_size(),
+  require row.size == @plan.source.width * @conversion.from.pixel_size,
     @rows_taken < @plan.source.height
   claim never panics
   claim @plan == old @plan and @conversion == old @conversion and @rows_taken == old @rows_taken + 1
@@ -172,7 +172,7 @@ fn finish_row(
     and overlap(plan.down, y + 1, earlier.size) == rest
   prove covered(plan.down, y, earlier.size + 1) == plan.down.length
   var bytes = List<u8>()
-  bytes.reserve(sums.size * conversion.to.pixel_size())
+  bytes.reserve(sums.size * conversion.to.pixel_size)
   for x in 0..sums.size {
     invariant bytes.size == x * bytes_per_pixel(conversion.to)
     invariant every done in 0..x {
@@ -189,15 +189,17 @@ fn finish_row(
 
     under = sums_under(row, format, plan, x)
     proof adding_a_strip(sums[x], under, share, earlier, row, format, plan, x, y)
-    sums[x].add(under, share)
-    prove holds_totals(sums[x], earlier + [row], format, plan, x, y)
-    sums[x].append_pixel(conversion, edit bytes)
+    var finished = copy sums[x]
+    finished.add(under, share)
+    prove holds_totals(finished, earlier + [row], format, plan, x, y)
+    finished.pixel(conversion).append_to(conversion.to, edit bytes)
     prove is_ideal_pixel(bytes, earlier + [row], conversion, plan, x, y)
 
-    sums[x] = Totals()
+    var next = Totals()
     proof a_new_row_is_empty(earlier, format, plan, x, y + 1)
-    proof adding_a_strip(sums[x], under, rest, earlier, row, format, plan, x, y + 1)
-    sums[x].add(under, rest)
+    proof adding_a_strip(next, under, rest, earlier, row, format, plan, x, y + 1)
+    if rest > 0 { next.add(under, rest) }
+    sums[x] = next
   }
 
   bytes

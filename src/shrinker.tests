@@ -5,7 +5,7 @@ import ./model { Image, Small, noise, range }
 const plain: Conversion = Conversion { from: :rgba8, to: :rgba8 }
 
 fn plan_for(image: Image, mode: Mode, width: Int, height: Int, format: Format = :rgba8) -> Plan {
-  source = Dimensions { width: image[0].size / format.pixel_size(), height: image.size }
+  source = Dimensions { width: image[0].size / format.pixel_size, height: image.size }
   geometry.plan(source, mode, Dimensions { width, height })
 }
 
@@ -65,7 +65,7 @@ test "a solid color stays the same" (
   box: (Small, Small),
   bytes: [u8; 8],
 ) {
-  color = bytes[..format.pixel_size()]
+  color = bytes[..format.pixel_size]
   image = List.filled(height, range(width).flat_map(_ => color))
   plan = plan_for(image, mode, box.0, box.1, format)
   solid_row = range(plan.output().width).flat_map(_ => color)
@@ -81,7 +81,7 @@ test "a converted solid color is the same one color at every size" (
   box: (Small, Small),
   bytes: [u8; 8],
 ) {
-  dot: Image = [copy bytes[..conversion.from.pixel_size()]]
+  dot: Image = [copy bytes[..conversion.from.pixel_size]]
   color = shrink(dot, plan_for(dot, :fit, 1, 1, conversion.from), conversion)[0]
   image = List.filled(height, range(width).flat_map(_ => dot[0]))
   plan = plan_for(image, mode, box.0, box.1, conversion.from)

@@ -4,7 +4,7 @@ part proofs/talk
 import net
 import tasks
 import server/listener
-import ./formats { Format }
+import ./formats { max_pixel_size }
 import ./geometry { max_side }
 import ./ideal_reply {
   is_error_line, replies_owed, rows_covered, rows_finished_by, rows_owed, rows_read,
@@ -132,12 +132,7 @@ fn shrink_image(edit connection: listener.Connection, edit wire: Wire, request: 
     invariant Shrinker.add_row.calls.size == let_others_run.calls.size
 
     spec consumed = connection.consumed
-    read_row(
-      edit connection,
-      edit wire,
-      edit row,
-      request.source.width * request.format.pixel_size(),
-    )
+    read_row(edit connection, edit wire, edit row, request.source.width * request.format.pixel_size)
     proof reading_a_row(request, earlier, consumed, row, y)
     spec above = rows
     spec rows = rows + [row]
@@ -177,7 +172,7 @@ fn let_others_run() {
 
 // This reads in pieces, because a large `read_exact` that's cut short leaves no way to reply.
 fn read_row(edit connection: listener.Connection, edit wire: Wire, edit row: List<u8>, size: Size) {
-  require size <= max_side * Format.rgba16.pixel_size()
+  require size <= max_side * max_pixel_size
   claim if succeeds {
     row.size == size and connection.consumed == old connection.consumed + row
   }

@@ -1,26 +1,36 @@
 // Adds up the strips under an output pixel, and works out that pixel.
 import ./formats { Background, Conversion, Format, full }
 import ./geometry { Position, max_side }
-import ./ideal { Color, Quantity, bytes_per_pixel, is_rounded }
-import ./ideal_color { ExactPixel, converted, mean }
-import ./pixel { Sums }
+import ./ideal { Color, Quantity }
+import ./ideal_color { ExactPixel, converted, mean, rounded }
+import ./pixel { Pixel, Sums }
 
 const max_area = max_side * max_side
 
-// ExactPixel totals over some area. One is kept for each output column, so it has to be small.
+type Area = Int where 0 <= it <= max_area
+type AlphaTotal = Int where 0 <= it <= full * max_area
+type ColorTotal = i128 where 0 <= it < 1 << 72
+
+// Exact totals over some area. One is kept for each output column, so it has to be small.
 pub type Totals {
-  pub readonly area: Int = 0,
-  pub readonly alpha: Int = 0,
+  pub readonly area: Area = 0,
+  pub readonly alpha: AlphaTotal = 0,
 
   // Each color times its alpha. While the whole area is fully transparent those would be 0, so
   // these hold the plain colors instead, which are only needed then.
-  red: i128 = 0,
-  green: i128 = 0,
-  blue: i128 = 0,
+  red: ColorTotal = 0,
+  green: ColorTotal = 0,
+  blue: ColorTotal = 0,
 }
-  claim 0 <= @alpha <= full * @area and @area <= max_area
-  claim 0 <= min(@red, min(@green, @blue))
-  claim max(@red, max(@green, @blue)) <= full * if @alpha == 0 { @area } else { @alpha }
+  claim 0 <= @alpha <= full * @area
+  claim 0 <= @red <= full * weight_of(@area, @alpha)
+  claim 0 <= @green <= full * weight_of(@area, @alpha)
+  claim 0 <= @blue <= full * weight_of(@area, @alpha)
+
+// What the colors were weighted by, in all.
+inline fn weight_of(area: Area, alpha: AlphaTotal) -> AlphaTotal {
+  if alpha == 0 { area } else { alpha }
+}
 
 pub fn Totals.new() -> Totals { Totals {} }
 
@@ -82,18 +92,18 @@ pub spec fn Totals.average(self) -> ExactPixel {
   }
 }
 
-pub inline fn Totals.append_pixel(self, conversion: Conversion, edit row: List<u8>) {
+pub inline fn Totals.pixel(self, conversion: Conversion) -> Pixel {
   proved require @area > 0
-  claim row.size == old row.size + bytes_per_pixel(conversion.to) and (old row).is_prefix_of(row)
-  claim is_rounded(row[old row.size..], conversion.to, 0, converted(@average(), conversion))
+  claim result.is_nearest_to(converted(@average(), conversion), conversion.to)
 
   shown = if conversion.background() is some(background) { @on(background) } else { self }
-  shown.append_average(conversion.to, edit row)
+  shown.rounded(conversion.to)
 }
 
 // The background fills in for all the alpha that the area lacks.
 inline fn Totals.on(self, background: Background) -> Totals {
   opaque = full * @area
+  if @alpha == opaque { return self }
   weight = i128(opaque - @alpha) * Format.rgb8.step()
   (red, green, blue) = if @alpha == 0 { (0, 0, 0) } else { (@red, @green, @blue) }
   Totals {
@@ -105,25 +115,35 @@ inline fn Totals.on(self, background: Background) -> Totals {
   }
 }
 
-inline fn Totals.append_average(self, format: Format, edit row: List<u8>) {
-  // A solid color has to stay the same even if it's fully transparent.
-  weight: i128 = if @alpha == 0 { @area } else { @alpha }
+inline fn Totals.rounded(self, format: Format) -> Pixel {
+  require @area > 0
+
+  weight = i128(weight_of(@area, @alpha)) * format.step()
+  alpha = if format.has_alpha { nearest(@alpha, @area * format.step()) } else { 1 }
   if format.colors == 1 {
-    append_sample(299 * @red + 587 * @green + 114 * @blue, 1000 * weight, format, edit row)
-    return
+    gray = nearest(299 * @red + 587 * @green + 114 * @blue, 1000 * weight)
+    return Pixel { red: gray, green: gray, blue: gray, alpha }
   }
 
-  append_sample(@red, weight, format, edit row)
-  append_sample(@green, weight, format, edit row)
-  append_sample(@blue, weight, format, edit row)
-  if format.has_alpha { append_sample(@alpha, @area, format, edit row) }
-}
-
-// Appends the sample that's nearest to the level `total / weight`.
-inline fn append_sample(total: i128, weight: i128, format: Format, edit row: List<u8>) {
-  sample = nearest(total, weight * format.step())
-  if format.sample_size == 1 { row.push(u8(sample)) } else { row.put_be16(u16(sample)) }
+  Pixel {
+    red: nearest(@red, weight),
+    green: nearest(@green, weight),
+    blue: nearest(@blue, weight),
+    alpha,
+  }
 }
 
 // A half is rounded up.
-inline fn nearest(total: i128, weight: i128) -> i128 { (2 * total + weight) / (2 * weight) }
+inline fn nearest(total: i128, weight: i128) -> u16 {
+  require 0 <= total < 1 << 82, 0 < weight < 1 << 76
+  proved require total <= full * weight
+  claim never panics
+  claim Int(result) == rounded(total, weight)
+
+  dividend = total + (weight >> 1)
+  if dividend < 1 << 61 { return u16(Int(dividend) / Int(weight)) }
+
+  // Dividing in 128 bits is slow. The answer is small, so the high bits give it or the next number.
+  estimate = Int(dividend >> 24) / Int(weight >> 24)
+  u16(if estimate * weight > dividend { estimate - 1 } else { estimate })
+}

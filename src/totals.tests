@@ -6,13 +6,16 @@ fn rgba(red: u8, green: u8, blue: u8, alpha: u8) -> List<u8> { [red, green, blue
 
 fn Totals.bytes(self, conversion: Conversion) -> List<u8> {
   var row = List<u8>()
-  @append_pixel(conversion, edit row)
+  @pixel(conversion).append_to(conversion.to, edit row)
   row
 }
 
 fn mix(parts: [(List<u8>, Int)]) -> List<u8> {
   var totals = Totals()
-  for (bytes, weight) in parts { totals.add(Sums.of(pixel_at(bytes, :rgba8, 0)), weight) }
+  for (bytes, weight) in parts {
+    totals.add(Sums.of(pixel_at(bytes, :rgba8, 0)).in_levels(:rgba8), weight)
+  }
+
   totals.bytes(Conversion { from: :rgba8, to: :rgba8 })
 }
 
@@ -37,7 +40,7 @@ test "a fully transparent area keeps its hidden color" {
 fn largest_area_of(bytes: [u8], format: Format) -> Totals {
   var strip = Sums(), totals = Totals()
   strip.add(Sums.of(pixel_at(bytes, format, 0)), 1_000_000)
-  totals.add(strip, 1_000_000)
+  totals.add(strip.in_levels(format), 1_000_000)
   totals
 }
 
@@ -46,14 +49,14 @@ test "one color stays the same over the largest area" {
   alpha: u8 = each(0, 1, 254, 255)
   bytes: List<u8> = [255, 254, 1, alpha, 255, 255, alpha, alpha]
   expect largest_area_of(bytes, format).bytes(Conversion { from: format, to: format })
-    == bytes[..format.pixel_size()]
+    == bytes[..format.pixel_size]
 }
 
 test "every conversion is exact over the largest area" (drawn: [u8; 8], on: Background?) {
   conversion = Conversion { from: each(Format.all), to: each(Format.all), on }
   dot = Dimensions { width: 1, height: 1 }
   for bytes in [drawn, [255; 8]] {
-    color = copy bytes[..conversion.from.pixel_size()]
+    color = copy bytes[..conversion.from.pixel_size]
     expect [largest_area_of(color, conversion.from).bytes(conversion)]
       == model.shrink([color], conversion, geometry.plan(dot, :fit, dot))
   }
@@ -63,4 +66,17 @@ test "a fully transparent area is exactly the background" (hidden: [u8; 6], on: 
   totals = largest_area_of(concat([hidden, [0, 0]]), :rgba16)
   expect totals.bytes(Conversion { from: :rgba16, to: :rgb8, on }) == [on.red, on.green, on.blue]
   expect totals.bytes(Conversion { from: :rgba16, to: :gray16 }) == [255, 255]
+}
+
+test "a half goes up and anything less goes down, however large the weight" (
+  sample: u16,
+  odd: u32,
+) {
+  half = i128(1 << each(0..35)) * (1 << each(0, 20, 30)) + odd
+  weight = 2 * half
+  expect nearest(sample * weight, weight) == sample
+  if sample < 65_535 {
+    expect nearest(sample * weight + half - 1, weight) == sample
+    expect nearest(sample * weight + half, weight) == sample + 1
+  }
 }
