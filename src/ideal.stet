@@ -4,7 +4,10 @@ part proofs/ideal
 
 import ./formats { Conversion, Format }
 import ./geometry { Axis, Plan }
-import ./ideal_color { ExactPixel, Fraction, background_of, converted, mean, rounded }
+import ./ideal_color {
+  ExactPixel, Fraction, background_of, converted, equals_convert_alike, equals_round_alike, mean,
+  rounded,
+}
 
 // Where each color is among a pixel's samples, unless it's gray.
 pub table Color | offset: Int {
@@ -163,7 +166,7 @@ pub spec fn is_ideal_pixel(
     and is_rounded(output, conversion.to, x, exact)
 }
 
-// The two promises about color follow from that definition.
+// The promises about color follow from that definition.
 
 pub spec fn is_solid(rows: [List<u8>], format: Format, width: Int, sample: [u8]) -> Bool {
   every row in rows {
@@ -191,12 +194,50 @@ pub proof fn a_solid_color_stays(
     is_solid(rows, format, plan.source.width, sample)
   claim is_same_pixel(format, output, x, sample, 0)
 
-  prove every quantity: Quantity {
-    total(rows, format, plan, x, y, quantity)
-      == amount(sample, format, 0, quantity) * total(rows, format, plan, x, y, :area)
-  } by {
-    solid_total(rows, format, plan, x, y, sample, quantity)
+  unchanged = Conversion { from: format, to: format }
+  a_solid_color_becomes_one_color(output, rows, unchanged, plan, x, y, sample)
+  its_own_format_keeps_a_pixel(sample, format)
+}
+
+spec fn exact_value(sample: [u8], format: Format) -> ExactPixel {
+  ExactPixel {
+    red: mean(color_at(sample, format, 0, :red), 1),
+    green: mean(color_at(sample, format, 0, :green), 1),
+    blue: mean(color_at(sample, format, 0, :blue), 1),
+    alpha: mean(alpha_at(sample, format, 0), 1),
   }
+}
+
+// What a solid color is converted to doesn't depend on the version's size, or on the place in it.
+pub proof fn a_solid_color_becomes_one_color(
+  output: [u8],
+  rows: [List<u8>],
+  conversion: Conversion,
+  plan: Plan,
+  x: Int,
+  y: Int,
+  sample: [u8],
+) {
+  require is_ideal_pixel(output, rows, conversion, plan, x, y)
+  require is_solid(rows, conversion.from, plan.source.width, sample)
+  claim is_rounded(
+    output,
+    conversion.to,
+    x,
+    converted(exact_value(sample, conversion.from), conversion),
+  )
+
+  averaged = average(rows, conversion.from, plan, x, y)
+  solid = exact_value(sample, conversion.from)
+  solid_average(rows, conversion.from, plan, x, y, sample)
+  equals_convert_alike(averaged, solid, conversion)
+  equals_are_rounded_alike(
+    output,
+    conversion.to,
+    x,
+    converted(averaged, conversion),
+    converted(solid, conversion),
+  )
 }
 
 // The pixels are the same, or both are fully transparent.

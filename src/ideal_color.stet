@@ -1,5 +1,7 @@
 // Defines how an exact pixel is converted and rounded. Only claims use this, and it calls none of
 // the code that it judges.
+part proofs/ideal_color
+
 import ./formats { Background, Conversion }
 
 pub spec data Fraction { numerator: Int, denominator: Int }

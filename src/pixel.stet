@@ -1,7 +1,7 @@
 // Reads, writes and adds up pixels, with each one's color counting for as much as it's opaque.
 import ./formats { Format, full }
 import ./geometry { Position, max_side }
-import ./ideal { Color, Quantity, alpha_at, at_depth, color_at }
+import ./ideal { Color, Quantity, alpha_at, at_depth, bytes_per_pixel, color_at }
 import ./ideal_color { ExactPixel }
 
 // These are samples at some format's depth. The color isn't premultiplied. Where alpha is 0, it's
@@ -11,10 +11,7 @@ pub data Pixel { red: u16, green: u16, blue: u16, alpha: u16 }
 pub inline fn pixel_at(row: [u8], format: Format, column: Position) -> Pixel {
   proved require (column + 1) * format.pixel_size <= row.size
   claim never panics
-  claim result.alpha * format.alpha_step() == alpha_at(row, format, column)
-  claim every color: Color {
-    result.color(color) * format.step() == color_at(row, format, column, color)
-  }
+  claim result.is_of(format) and result.is_at(row, format, column)
 
   at = column * format.pixel_size
   bytes = row[at..at + format.pixel_size]
@@ -35,8 +32,13 @@ inline fn sample_of(bytes: [u8], format: Format, index: Size) -> u16 {
   if format.sample_size == 1 { bytes[index] } else { bytes.load_be16(2 * index) }
 }
 
-// A gray format keeps the red.
 pub inline fn Pixel.append_to(self, format: Format, edit row: List<u8>) {
+  proved require @is_of(format)
+  claim row.size == old row.size + bytes_per_pixel(format) and (old row).is_prefix_of(row)
+  claim every column: Int {
+    if column * bytes_per_pixel(format) == old row.size { @is_at(row, format, column) }
+  }
+
   match format {
     :gray8 => row.push(u8(@red))
     :rgb8 => row.extend([u8(@red), u8(@green), u8(@blue)])
@@ -51,12 +53,17 @@ pub inline fn Pixel.append_to(self, format: Format, edit row: List<u8>) {
   }
 }
 
-pub spec fn Pixel.color(self, color: Color) -> Int {
-  match color {
-    :red => @red
-    :green => @green
-    :blue => @blue
-  }
+pub spec fn Pixel.is_of(self, format: Format) -> Bool {
+  (format.sample_size == 2 or (@red <= 255 and @green <= 255 and @blue <= 255 and @alpha <= 255))
+    and (format.colors == 3 or (@green == @red and @blue == @red))
+    and (format.has_alpha or @alpha == 1)
+}
+
+pub spec fn Pixel.is_at(self, row: [u8], format: Format, column: Int) -> Bool {
+  @red * format.step() == color_at(row, format, column, :red)
+    and @green * format.step() == color_at(row, format, column, :green)
+    and @blue * format.step() == color_at(row, format, column, :blue)
+    and @alpha * format.alpha_step() == alpha_at(row, format, column)
 }
 
 pub spec fn Pixel.is_nearest_to(self, exact: ExactPixel, format: Format) -> Bool {
@@ -102,7 +109,36 @@ pub spec fn Sums.get(self, quantity: Quantity) -> Int {
   }
 }
 
+// These could be sums of that format's samples.
+pub spec fn Sums.is_of(self, format: Format) -> Bool {
+  (format.has_alpha or @alpha <= @area) and (format.sample_size == 2 or @is_of_bytes())
+}
+
+spec fn Sums.is_of_bytes(self) -> Bool {
+  @alpha <= 255 * @area
+    and @red <= 255 * @alpha
+    and @green <= 255 * @alpha
+    and @blue <= 255 * @alpha
+    and @plain_red <= 255 * @area
+    and @plain_green <= 255 * @area
+    and @plain_blue <= 255 * @area
+}
+
+// What a sum of a format's samples is multiplied by, to give the sum of their levels.
+pub spec fn scale(format: Format, quantity: Quantity) -> Int {
+  match quantity {
+    :area => 1
+    :alpha => format.alpha_step()
+    :weighted(_) => format.step() * format.alpha_step()
+    :plain(_) => format.step()
+  }
+}
+
 pub fn Sums.of(pixel: Pixel) -> Sums {
+  claim every format: Format {
+    if pixel.is_of(format) { result.is_of(format) }
+  }
+
   alpha = Int(pixel.alpha)
   Sums {
     area: 1,
@@ -124,6 +160,10 @@ pub inline fn Sums.add(edit self, other: Sums, weight: Position) {
     @get(quantity) == (old self).get(quantity) + weight * other.get(quantity)
   }
 
+  claim every format: Format {
+    if (old self).is_of(format) and other.is_of(format) { @is_of(format) }
+  }
+
   @area += other.area * weight
   @alpha += other.alpha * weight
   @red += other.red * weight
@@ -136,6 +176,13 @@ pub inline fn Sums.add(edit self, other: Sums, weight: Position) {
 
 // Turns sums of a format's samples into sums of levels, which is quicker than turning each sample.
 pub inline fn Sums.in_levels(self, format: Format) -> Sums {
+  proved require @is_of(format)
+  claim never panics
+  claim result.area == @area
+  claim every quantity: Quantity {
+    result.get(quantity) == scale(format, quantity) * @get(quantity)
+  }
+
   step = format.step()
   alpha_step = format.alpha_step()
   Sums {

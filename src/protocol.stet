@@ -95,6 +95,12 @@ pub fn parse_request(line: [u8]) -> Request {
 }
 
 fn parse_version(word: Str, source: Dimensions, format: Format, earlier: [Version]) -> Version {
+  claim if succeeds {
+    result.plan.source == source
+      and result.conversion.from == format
+      and every other in earlier { other.label != result.label }
+  }
+
   (name, some(rest)) = word.cut('=') else fail Refusal.bad_request
   (mode_name, some(details)) = rest.cut(':') else fail Refusal.bad_request
   (box, options) = details.cut(',')
@@ -106,6 +112,8 @@ fn parse_version(word: Str, source: Dimensions, format: Format, earlier: [Versio
 }
 
 fn parse_options(text: Str?, from: Format) -> Conversion {
+  claim if succeeds { result.from == from }
+
   options = text else return Conversion { from, to: from }
   var to: Format? = none, on: Background? = none
   for option in options.split(',') {

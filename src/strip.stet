@@ -7,7 +7,7 @@ part proofs/strip
 import ./formats { Format }
 import ./geometry { Axis, Plan, Position, Side }
 import ./ideal { Quantity, amount, bytes_per_pixel, overlap, row_total }
-import ./pixel { Sums, pixel_at }
+import ./pixel { Sums, pixel_at, scale }
 
 pub fn sums_under(row: [u8], format: Format, plan: Plan, x: Position) -> Sums {
   proved require x < plan.across.count, row.size == plan.source.width * bytes_per_pixel(format)
@@ -34,12 +34,12 @@ inline fn add_up(row: [u8], format: Format, plan: Plan, x: Position) -> Sums {
 
   edges = edges_of(plan.across, x)
   var sums = Sums()
-  sums.add(Sums.of(pixel_at(row, format, edges.first)), edges.first_share)
+  sums.add(one_pixel(row, format, edges.first), edges.first_share)
   sums.add(whole_pixels(row, format, edges.first + 1, edges.last), plan.across.count)
 
   // If the edge falls between two pixels, `last` may be past the end of the row.
   if edges.last_share > 0 {
-    sums.add(Sums.of(pixel_at(row, format, edges.last)), edges.last_share)
+    sums.add(one_pixel(row, format, edges.last), edges.last_share)
   }
 
   levels = sums.in_levels(format)
@@ -88,13 +88,31 @@ fn edges_of(axis: Axis, output: Position) -> Edges {
 inline fn whole_pixels(row: [u8], format: Format, from: Position, to: Position) -> Sums {
   require to * format.pixel_size <= row.size
   claim never panics
-  claim result.area == max(to - from, 0)
+  claim result.area == max(to - from, 0) and result.is_of(format)
   claim every quantity: Quantity {
-    result.get(quantity) == run_total(row, format, from, to, quantity)
+    scale(format, quantity) * result.get(quantity) == run_total(row, format, from, to, quantity)
   }
 
   var sums = Sums()
-  for column in from..to { sums.add(Sums.of(pixel_at(row, format, column)), 1) }
+  for column in from..to {
+    invariant sums.area == column - from and sums.is_of(format)
+    invariant every quantity: Quantity {
+      scale(format, quantity) * sums.get(quantity) == run_total(row, format, from, column, quantity)
+    }
+
+    sums.add(one_pixel(row, format, column), 1)
+  }
 
   sums
+}
+
+inline fn one_pixel(row: [u8], format: Format, column: Position) -> Sums {
+  proved require (column + 1) * format.pixel_size <= row.size
+  claim never panics
+  claim result.area == 1 and result.is_of(format)
+  claim every quantity: Quantity {
+    scale(format, quantity) * result.get(quantity) == amount(row, format, column, quantity)
+  }
+
+  Sums.of(pixel_at(row, format, column))
 }

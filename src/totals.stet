@@ -1,8 +1,13 @@
 // Adds up the strips under an output pixel, and works out that pixel.
+part proofs/totals
+
 import ./formats { Background, Conversion, Format, full }
 import ./geometry { Position, max_side }
-import ./ideal { Color, Quantity }
-import ./ideal_color { ExactPixel, converted, mean, rounded }
+import ./ideal { Color, Quantity, at_depth }
+import ./ideal_color {
+  ExactPixel, blended_mean, converted, equals_round_alike, grayed, grayed_mean, mean, on_background,
+  rounded, Fraction,
+}
 import ./pixel { Pixel, Sums }
 
 const max_area = max_side * max_side
@@ -94,14 +99,31 @@ pub spec fn Totals.average(self) -> ExactPixel {
 
 pub inline fn Totals.pixel(self, conversion: Conversion) -> Pixel {
   proved require @area > 0
+  claim never panics
+  claim result.is_of(conversion.to)
   claim result.is_nearest_to(converted(@average(), conversion), conversion.to)
 
   shown = if conversion.background() is some(background) { @on(background) } else { self }
+  spec exact = if conversion.background() is some(behind) {
+    on_background(@average(), behind)
+  } else {
+    @average()
+  }
+
+  proof rounding_the_average(shown, exact, conversion.to)
   shown.rounded(conversion.to)
 }
 
 // The background fills in for all the alpha that the area lacks.
 inline fn Totals.on(self, background: Background) -> Totals {
+  proved require @area > 0
+  claim never panics
+  claim result.area == @area and result.alpha == full * @area
+  claim on_background(@average(), background).equals(result.average())
+
+  proof blended_mean(@red, @alpha, @area, background.red)
+  proof blended_mean(@green, @alpha, @area, background.green)
+  proof blended_mean(@blue, @alpha, @area, background.blue)
   opaque = full * @area
   if @alpha == opaque { return self }
   weight = i128(opaque - @alpha) * Format.rgb8.step()
@@ -117,6 +139,8 @@ inline fn Totals.on(self, background: Background) -> Totals {
 
 inline fn Totals.rounded(self, format: Format) -> Pixel {
   require @area > 0
+  claim never panics
+  claim result.is_of(format) and @rounds_to(result, format)
 
   weight = i128(weight_of(@area, @alpha)) * format.step()
   alpha = if format.has_alpha { nearest(@alpha, @area * format.step()) } else { 1 }
@@ -139,6 +163,7 @@ inline fn nearest(total: i128, weight: i128) -> u16 {
   proved require total <= full * weight
   claim never panics
   claim Int(result) == rounded(total, weight)
+  claim if total * 257 <= full * weight { result <= 255 }
 
   dividend = total + (weight >> 1)
   if dividend < 1 << 61 { return u16(Int(dividend) / Int(weight)) }

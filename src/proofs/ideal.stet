@@ -1,9 +1,47 @@
 part of ideal
 
-// The inductions behind the two promises about color.
+// The inductions behind the promises about color.
 
-proof fn rounding_is_exact(value: Int, weight: Int) {
-  claim if value >= 0 and weight > 0 { rounded(value * weight, weight) == value }
+proof fn solid_average(rows: [List<u8>], format: Format, plan: Plan, x: Int, y: Int, sample: [u8]) {
+  require is_solid(rows, format, plan.source.width, sample),
+    total(rows, format, plan, x, y, :area) > 0
+  claim average(rows, format, plan, x, y).equals(exact_value(sample, format))
+
+  solid_total(rows, format, plan, x, y, sample, :alpha)
+  prove every color: Color {
+    average_color(rows, format, plan, x, y, color)
+      .equals(mean(color_at(sample, format, 0, color), 1))
+  } by {
+    solid_total(rows, format, plan, x, y, sample, :weighted(color))
+    solid_total(rows, format, plan, x, y, sample, :plain(color))
+  }
+}
+
+proof fn equals_are_rounded_alike(
+  output: [u8],
+  format: Format,
+  x: Int,
+  a: ExactPixel,
+  b: ExactPixel,
+) {
+  require a.equals(b), is_rounded(output, format, x, a)
+  claim is_rounded(output, format, x, b)
+
+  top = if is_16_bit(format) { 65_535 } else { 255 }
+  equals_round_alike(a.red, b.red, top)
+  equals_round_alike(a.green, b.green, top)
+  equals_round_alike(a.blue, b.blue, top)
+  equals_round_alike(a.alpha, b.alpha, top)
+}
+
+proof fn its_own_format_keeps_a_pixel(sample: [u8], format: Format) {
+  spec kept = converted(exact_value(sample, format), Conversion { from: format, to: format })
+  claim is_rounded(sample, format, 0, kept)
+
+  if format is :gray8 | :gray16 {
+    gray = mean(color_at(sample, format, 0, :red), 1)
+    equals_round_alike(kept.red, gray, if is_16_bit(format) { 65_535 } else { 255 })
+  }
 }
 
 proof fn solid_row_total(
