@@ -2,11 +2,11 @@
 // code that it judges.
 part proofs/ideal
 
-import ./formats { Conversion, Format }
+import ./formats { Background, Conversion, Format }
 import ./geometry { Axis, Plan }
 import ./ideal_color {
-  ExactPixel, Fraction, background_of, converted, equals_convert_alike, equals_round_alike, mean,
-  rounded,
+  ExactPixel, Fraction, background_of, background_in, converted, equals_convert_alike,
+  equals_round_alike, mean, only_the_background_shows, rounded,
 }
 
 // Where each color is among a pixel's samples, unless it's gray.
@@ -280,4 +280,58 @@ pub proof fn hidden_colors_never_show(
   } by {
     visible_total(a, b, conversion.from, plan, x, y, :weighted(color))
   }
+}
+
+// Every source pixel that lies under that output pixel, even in part, is fully transparent.
+pub spec fn is_transparent_under(
+  rows: [List<u8>],
+  format: Format,
+  plan: Plan,
+  x: Int,
+  y: Int,
+) -> Bool {
+  every source_y in 0..rows.size {
+    if overlap(plan.down, y, source_y) > 0 {
+      every column in 0..plan.source.width {
+        if overlap(plan.across, x, column) > 0 { alpha_at(rows[source_y], format, column) == 0 }
+      }
+    }
+  }
+}
+
+// Such a pixel is what an opaque one of the background's color would be, whatever colors it hides.
+pub proof fn a_transparent_area_is_the_background(
+  output: [u8],
+  rows: [List<u8>],
+  conversion: Conversion,
+  plan: Plan,
+  x: Int,
+  y: Int,
+  background: Background,
+) {
+  require is_ideal_pixel(output, rows, conversion, plan, x, y)
+  require is_transparent_under(rows, conversion.from, plan, x, y)
+  require background_of(conversion) == some(background)
+
+  spec to = conversion.to
+  spec gray = 299 * background.red + 587 * background.green + 114 * background.blue
+  claim alpha_at(output, to, x) == 65_535
+  claim if to is :gray8 | :gray16 {
+    color_at(output, to, x, :red) == at_depth(mean(257 * gray, 1000), to)
+  } else {
+    color_at(output, to, x, :red) == 257 * background.red
+      and color_at(output, to, x, :green) == 257 * background.green
+      and color_at(output, to, x, :blue) == 257 * background.blue
+  }
+
+  transparent_total(rows, conversion.from, plan, x, y)
+  averaged = average(rows, conversion.from, plan, x, y)
+  only_the_background_shows(averaged, conversion, background)
+  equals_are_rounded_alike(
+    output,
+    to,
+    x,
+    converted(averaged, conversion),
+    background_in(background, to),
+  )
 }

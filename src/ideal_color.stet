@@ -2,7 +2,7 @@
 // the code that it judges.
 part proofs/ideal_color
 
-import ./formats { Background, Conversion }
+import ./formats { Background, Conversion, Format }
 
 pub spec data Fraction { numerator: Int, denominator: Int }
 

@@ -122,3 +122,27 @@ proof fn visible_total(
     visible_row_total(a[last], b[last], format, plan.source.width, plan.across, x, quantity)
   }
 }
+
+proof fn transparent_row_total(row: [u8], format: Format, columns: Int, across: Axis, x: Int) {
+  require every column in 0..columns {
+    if overlap(across, x, column) > 0 { alpha_at(row, format, column) == 0 }
+  }
+
+  decreases columns
+  claim row_total(row, format, columns, across, x, :alpha) == 0
+
+  if columns > 0 { transparent_row_total(row, format, columns - 1, across, x) }
+}
+
+proof fn transparent_total(rows: [List<u8>], format: Format, plan: Plan, x: Int, y: Int) {
+  require is_transparent_under(rows, format, plan, x, y)
+  decreases rows.size
+  claim total(rows, format, plan, x, y, :alpha) == 0
+
+  if rows.last() is some(row) {
+    transparent_total(rows[..rows.size - 1], format, plan, x, y)
+    if overlap(plan.down, y, rows.size - 1) > 0 {
+      transparent_row_total(row, format, plan.source.width, plan.across, x)
+    }
+  }
+}

@@ -131,3 +131,29 @@ proof fn equals_combine_alike(a: Fraction, b: Fraction, c: Fraction, d: Fraction
   require a.equals(b), c.equals(d)
   claim a.times(c).equals(b.times(d)) and a.plus(c).equals(b.plus(d))
 }
+
+pub spec fn background_in(background: Background, format: Format) -> ExactPixel {
+  (red, green, blue) = (257 * background.red, 257 * background.green, 257 * background.blue)
+  gray = mean(299 * red + 587 * green + 114 * blue, 1000)
+  alpha = fraction(1, 1)
+  if format is :gray8 | :gray16 {
+    return ExactPixel { red: gray, green: gray, blue: gray, alpha }
+  }
+
+  ExactPixel { red: mean(red, 1), green: mean(green, 1), blue: mean(blue, 1), alpha }
+}
+
+pub proof fn only_the_background_shows(
+  pixel: ExactPixel,
+  conversion: Conversion,
+  background: Background,
+) {
+  require pixel.equals(pixel),
+    pixel.alpha.numerator == 0,
+    background_of(conversion) == some(background)
+  claim converted(pixel, conversion).equals(background_in(background, conversion.to))
+
+  shown = on_background(pixel, background)
+  prove shown.equals(background_in(background, :rgb16))
+  grayed_mean(shown, 257 * background.red, 257 * background.green, 257 * background.blue, 1)
+}
