@@ -14,9 +14,9 @@ import ./protocol { Refusal, Request, Version }
 import ./shrinker { Shrinker }
 import ./wire { Wire }
 
-// The largest request holds a 4 MB source row, 6.4 MB of sums, a finished row, and 4.6 MB of
-// unread replies.
-const max_request_memory = 16 << 20
+// The largest request holds an 8 MB source row, 6.4 MB of totals, two copies of a finished row of
+// 0.8 MB, and 5 MB of unread replies.
+const max_request_memory = 24 << 20
 
 pub const options: listener.Options = listener.Options {
   shutdown_timeout: 4s,

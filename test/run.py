@@ -263,7 +263,7 @@ def a_heavy_row_does_not_hold_up_another_client():
 
 
 def is_admitted(connection):
-    connection.sendall(b"shrink 1000000x1 v=fit:100000x1\n")
+    connection.sendall(b"shrink 1000000x1:rgba16 v=fit:100000x1\n")
     with connection.makefile("rb") as replies:
         line = replies.readline()
         if line == b"ok v=100000x1\n":
@@ -273,8 +273,8 @@ def is_admitted(connection):
 
 
 def finish_the_largest_request(connection):
-    connection.sendall(b"RGBA" * 1_000_000)
-    expect_reply(connection, b"row v 0 400000\n" + b"RGBA" * 100_000 + b"done\n")
+    connection.sendall(b"RRGGBBAA" * 1_000_000)
+    expect_reply(connection, b"row v 0 800000\n" + b"RRGGBBAA" * 100_000 + b"done\n")
 
 
 def a_full_server_says_busy_and_serves_those_it_let_in():
@@ -282,7 +282,7 @@ def a_full_server_says_busy_and_serves_those_it_let_in():
         clients = (stack.enter_context(connect()) for _ in range(12))
         admitted = [client for client in clients if is_admitted(client)]
 
-        # Each has 16 MB out of half of the 256.
+        # Each has 24 MB out of half of the 384.
         assert len(admitted) == 8, len(admitted)
         list(pool.map(finish_the_largest_request, admitted))
 
@@ -306,6 +306,26 @@ def a_full_server_holds_the_replies_of_the_largest_requests():
     all_have_sent = Barrier(8)
     with ExitStack() as stack, ThreadPoolExecutor(8) as pool:
         list(pool.map(send_and_read_late, [stack.enter_context(connect()) for _ in range(8)]))
+
+
+def a_full_server_holds_the_largest_16_bit_requests_with_full_outboxes():
+    def send_and_read_late(connection):
+        connection.sendall(b"shrink 1000000x16:rgba16 a=fill:100000x16\n")
+        send_rows(connection, row, 5)  # Their replies are within the 4 MiB.
+        all_have_sent.wait(60)
+        sending = pool.submit(send_rows, connection, row, 11)
+        time.sleep(2)  # The outboxes fill up.
+        with connection.makefile("rb") as replies:
+            assert replies.read(len(owed)) == owed
+        sending.result()
+
+    row = b"RRGGBBAA" * 1_000_000
+    rows = b"".join(b"row a %d 800000\n" % y + row[:800_000] for y in range(16))
+    owed = b"ok a=100000x16\n" + rows + b"done\n"
+    all_have_sent = Barrier(8)
+    with ExitStack() as stack, ThreadPoolExecutor(16) as pool:
+        clients = [stack.enter_context(connect_with_small_buffer()) for _ in range(8)]
+        list(pool.map(send_and_read_late, clients))
 
 
 SHUTTING_DOWN = b"error shutting_down the server is stopping, so try again later\n"
@@ -401,11 +421,14 @@ with running_server(STET_CORES="1"):
     a_client_that_never_makes_the_server_wait_gets_its_row()
     a_heavy_row_does_not_hold_up_another_client()
 
-with running_server(STET_CORES="1", STET_MEMORY="256M"):
+with running_server(STET_CORES="1", STET_MEMORY="384M"):
     a_full_server_says_busy_and_serves_those_it_let_in()
 
-with running_server(STET_CORES="1", STET_MEMORY="256M"):
+with running_server(STET_CORES="1", STET_MEMORY="384M"):
     a_full_server_holds_the_replies_of_the_largest_requests()
+
+with running_server(STET_CORES="1", STET_MEMORY="384M"):
+    a_full_server_holds_the_largest_16_bit_requests_with_full_outboxes()
 
 with running_server() as server:
     clients_whose_rows_are_being_shrunk_are_told_of_a_shutdown(server)
