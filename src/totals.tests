@@ -62,6 +62,24 @@ test "every conversion is exact over the largest area" (drawn: [u8; 8], on: Back
   }
 }
 
+test "two colors that share the largest area mix as two pixels do" (
+  top: [u8; 8],
+  bottom: [u8; 8],
+  conversion: Conversion,
+) {
+  from = conversion.from
+  image = [top, bottom].map(bytes => copy bytes[..from.pixel_size])
+  var totals = Totals()
+  for row in image {
+    var strip = Sums()
+    strip.add(Sums.of(pixel_at(row, from, 0)), 1_000_000)
+    totals.add(strip.in_levels(from), 500_000)
+  }
+
+  plan = geometry.plan(Dimensions { width: 1, height: 2 }, :fit, Dimensions { width: 1, height: 1 })
+  expect [totals.bytes(conversion)] == model.shrink(image, conversion, plan)
+}
+
 test "a fully transparent area is exactly the background" (hidden: [u8; 6], on: Background) {
   totals = largest_area_of(concat([hidden, [0, 0]]), :rgba16)
   expect totals.bytes(Conversion { from: :rgba16, to: :rgb8, on }) == [on.red, on.green, on.blue]

@@ -57,10 +57,10 @@ def send_rows(connection, row, height):
         connection.sendall(row * min(batch, height - y))
 
 
-def shrink_solid(width, height, color, sizes):
+def shrink_solid(width, height, color, sizes, suffix=""):
     """Checks that every promised row comes back in order and in that color. Returns the promise."""
     with connect() as connection, connection.makefile("rb") as replies, ThreadPoolExecutor() as pool:
-        connection.sendall(f"shrink {width}x{height} {sizes}\n".encode())
+        connection.sendall(f"shrink {width}x{height}{suffix} {sizes}\n".encode())
         status, *promise = replies.readline().decode().split()
         assert status == "ok", (status, promise)
         sending = pool.submit(send_rows, connection, color * width, height)
@@ -94,6 +94,10 @@ def the_widest_image_in_the_most_and_the_widest_sizes():
     promise = shrink_solid(1_000_000, 4, b"\xff\xff\xff\xff", sizes)
     assert promise == " ".join(f"v{i}=3125x1" for i in range(32))
     assert shrink_solid(1_000_000, 30, b"\x09\x08\x07\x00", "v=fit:100000x9") == "v=100000x3"
+
+
+def the_widest_16_bit_image():
+    assert shrink_solid(1_000_000, 20, b"\xff" * 8, "a=fit:100000x2", ":rgba16") == "a=100000x2"
 
 
 def the_tallest_image():
@@ -150,6 +154,21 @@ def a_client_sends_its_whole_image_before_it_reads():
         send_solid(connection, 4000, 3000, "a=fit:400x400")
         assert len(solid_reply(400, 300)) == 484_408
         expect_reply(connection, solid_reply(400, 300))
+
+
+def a_client_sends_a_gray_page_before_it_reads():
+    with connect() as connection:
+        connection.sendall(b"shrink 4960x7016:gray8 page=fit:1200x1200 tile=fill:128x128,as=rgb8\n")
+        send_rows(connection, bytes([200]) * 4960, 7016)
+        connection.shutdown(socket.SHUT_WR)
+        reply = read_to_end(connection)
+
+    assert len(reply) == 1_089_343
+    assert reply.startswith(b"ok page=848x1200 tile=128x128\n") and reply.endswith(b"done\n")
+    for label, height, size in [(b"page", 1200, 848), (b"tile", 128, 384)]:
+        at = 0
+        for y in range(height):
+            at = reply.index(b"row %s %d %d\n" % (label, y, size) + bytes([200]) * size, at)
 
 
 def a_late_reader_gets_the_same_bytes_as_one_that_keeps_up():
@@ -404,12 +423,14 @@ def a_client_that_is_a_little_behind_is_told_of_a_shutdown():
 with running_server():
     a_scan_far_larger_than_a_connection_may_hold()
     the_widest_image_in_the_most_and_the_widest_sizes()
+    the_widest_16_bit_image()
     the_tallest_image()
     many_clients_beside_one_that_never_reads()
     an_image_that_ends_in_the_middle_of_a_large_row()
 
 with running_server():
     a_client_sends_its_whole_image_before_it_reads()
+    a_client_sends_a_gray_page_before_it_reads()
     a_late_reader_gets_the_same_bytes_as_one_that_keeps_up()
     a_late_reader_with_a_small_buffer_closes_its_sending_side()
     a_refusal_comes_after_the_replies_to_earlier_images()
