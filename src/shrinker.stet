@@ -120,7 +120,7 @@ pub fn Shrinker.add_row(edit self, row: [u8]) -> Row? {
 }
 
 // Adds a source row that lies wholly under output row `y`.
-fn continue_row(
+simd fn continue_row(
   edit sums: [Totals],
   row: [u8],
   format: Format,
@@ -147,7 +147,7 @@ fn continue_row(
 
 // Returns output row `y`, which ends `share` units into this source row. The rest of the source row
 // begins the next output row's sums.
-fn finish_row(
+simd fn finish_row(
   edit sums: [Totals],
   row: [u8],
   conversion: Conversion,

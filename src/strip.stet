@@ -9,7 +9,7 @@ import ./geometry { Axis, Plan, Position, Side }
 import ./ideal { Quantity, amount, bytes_per_pixel, overlap, row_total }
 import ./pixel { Sums, pixel_at, scale }
 
-pub fn sums_under(row: [u8], format: Format, plan: Plan, x: Position) -> Sums {
+pub inline fn sums_under(row: [u8], format: Format, plan: Plan, x: Position) -> Sums {
   proved require x < plan.across.count, row.size == plan.source.width * bytes_per_pixel(format)
   claim never panics
   claim result.area == plan.across.length
@@ -35,7 +35,9 @@ inline fn add_up(row: [u8], format: Format, plan: Plan, x: Position) -> Sums {
   edges = edges_of(plan.across, x)
   var sums = Sums()
   sums.add(one_pixel(row, format, edges.first), edges.first_share)
-  sums.add(whole_pixels(row, format, edges.first + 1, edges.last), plan.across.count)
+  if edges.first + 1 < edges.last {
+    sums.add(whole_pixels(row, format, edges.first + 1, edges.last), plan.across.count)
+  }
 
   // If the edge falls between two pixels, `last` may be past the end of the row.
   if edges.last_share > 0 {
