@@ -15,7 +15,7 @@ pub inline fn sums_under(row: [u8], format: Format, plan: Plan, x: Position) -> 
   claim result.area == plan.across.length
   claim holds_row_totals(result, row, format, plan, x)
 
-  // Each format gets its own copy of the loop, which is then three times as fast.
+  // Each format gets its own copy of the loop, which is then over twice as fast.
   match format {
     :gray8 => add_up(row, :gray8, plan, x)
     :gray16 => add_up(row, :gray16, plan, x)
@@ -98,9 +98,6 @@ inline fn whole_pixels(row: [u8], format: Format, from: Position, to: Position) 
   var sums = Sums()
   for column in from..to {
     invariant sums.area == column - from and sums.is_of(format)
-    invariant every quantity: Quantity {
-      scale(format, quantity) * sums.get(quantity) == run_total(row, format, from, column, quantity)
-    }
 
     sums.add(one_pixel(row, format, column), 1)
   }

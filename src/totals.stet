@@ -97,6 +97,7 @@ pub spec fn Totals.average(self) -> ExactPixel {
   }
 }
 
+// The average, as a pixel of the version.
 pub inline fn Totals.pixel(self, conversion: Conversion) -> Pixel {
   proved require @area > 0
   claim never panics

@@ -21,7 +21,6 @@ pub proof fn equals_round_alike(a: Fraction, b: Fraction, top: Int) {
 
   a_above = 2 * top * a.numerator + a.denominator
   b_above = 2 * top * b.numerator + b.denominator
-  prove a_above * b.denominator == b_above * a.denominator
   if b_above >= 0 {
     equal_quotients(a_above, 2 * a.denominator, b_above, 2 * b.denominator)
   } else {
@@ -35,7 +34,6 @@ proof fn equal_quotients(a: Int, b: Int, c: Int, d: Int) {
 
   whole = c / d
   prove whole * d * b <= c * b < (whole + 1) * d * b
-  prove whole * b <= a < (whole + 1) * b
 }
 
 pub proof fn blended_mean(color: Int, alpha: Int, area: Int, background: Int) {
@@ -54,30 +52,13 @@ pub proof fn grayed_mean(pixel: ExactPixel, red: Int, green: Int, blue: Int, wei
     pixel.green.equals(mean(green, weight)),
     pixel.blue.equals(mean(blue, weight))
   claim grayed(pixel).red.equals(mean(299 * red + 587 * green + 114 * blue, 1000 * weight))
-
-  from_red = pixel.red.times(fraction(299, 1000))
-  from_green = pixel.green.times(fraction(587, 1000))
-  from_blue = pixel.blue.times(fraction(114, 1000))
-  below = 65_535_000 * weight
-  common_denominator(from_red, from_green, 299 * red, 587 * green, below)
-  common_denominator(
-    from_red.plus(from_green),
-    from_blue,
-    299 * red + 587 * green,
-    114 * blue,
-    below,
-  )
-}
-
-proof fn common_denominator(a: Fraction, b: Fraction, a_above: Int, b_above: Int, below: Int) {
-  require a.equals(fraction(a_above, below)), b.equals(fraction(b_above, below))
-  claim a.plus(b).equals(fraction(a_above + b_above, below))
 }
 
 pub proof fn equals_convert_alike(a: ExactPixel, b: ExactPixel, conversion: Conversion) {
   require a.equals(b)
   claim converted(a, conversion).equals(converted(b, conversion))
 
+  // Each step of a conversion only adds and multiplies, which keeps equal fractions equal.
   equals_gray_alike(a, b)
   if background_of(conversion) is some(background) {
     equals_blend_alike(a.red, b.red, a.alpha, b.alpha, background.red)

@@ -42,6 +42,7 @@ proof fn rounding_the_average(totals: Totals, exact: ExactPixel, format: Format)
   claim is_rounded_as(grayed(exact).red, gray, 1000 * weight, format)
   claim if totals.alpha == full * totals.area { at_depth(exact.alpha, format) == full }
 
+  // Each sample is a mean of the totals, and so is the gray.
   rounding_a_mean(exact.red, totals.red, weight, format)
   rounding_a_mean(exact.green, totals.green, weight, format)
   rounding_a_mean(exact.blue, totals.blue, weight, format)
