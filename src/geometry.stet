@@ -9,32 +9,35 @@ pub data Dimensions { width: Side, height: Side }
 
 pub type Mode = fit | fill
 
-// One direction of a version: the `length` source pixels from `start` on become `count` pixels.
+// One direction of a picture: the `length` source pixels from `start` on become `count` pixels.
 pub data Axis { start: Position, length: Side, count: Side }
   where count <= length, start + length <= max_side
 
-pub data Plan { source: Dimensions, across: Axis, down: Axis }
-  where across.start + across.length <= source.width, down.start + down.length <= source.height
-
-pub fn Plan.output(self) -> Dimensions { Dimensions { width: @across.count, height: @down.count } }
+// The axes give the picture, which lies in the middle of `output`. Any more of that is margin.
+pub data Plan { source: Dimensions, across: Axis, down: Axis, output: Dimensions }
+  where across.start + across.length <= source.width,
+    down.start + down.length <= source.height,
+    across.count <= output.width,
+    down.count <= output.height
 
 pub fn plan(source: Dimensions, mode: Mode, box: Dimensions) -> Plan {
   claim never panics
   claim result.source == source
-  claim is_within(result.output(), box) and is_within(result.output(), source)
+  claim is_within(result.output, box) and is_within(picture_of(result), source)
+  claim result.output == picture_of(result)
   claim is_centered(result.across, source.width) and is_centered(result.down, source.height)
   claim if mode is :fit {
     crop_of(result) == source
       and if is_within(source, box) {
-        result.output() == source
+        result.output == source
       } else {
-        is_scaled_to_touch(result.output(), source, box)
+        is_scaled_to_touch(result.output, source, box)
       }
   }
 
   claim if mode is :fill {
     is_scaled_to_touch(crop_of(result), box, source)
-      and result.output() == if is_within(box, source) { box } else { crop_of(result) }
+      and result.output == if is_within(box, source) { box } else { crop_of(result) }
   }
 
   match mode {
@@ -73,11 +76,16 @@ fn centered(source: Dimensions, crop: Dimensions, output: Dimensions) -> Plan {
     source,
     across: Axis { start: left, length: crop.width, count: output.width },
     down: Axis { start: top, length: crop.height, count: output.height },
+    output,
   }
 }
 
 spec fn crop_of(plan: Plan) -> Dimensions {
   Dimensions { width: plan.across.length, height: plan.down.length }
+}
+
+spec fn picture_of(plan: Plan) -> Dimensions {
+  Dimensions { width: plan.across.count, height: plan.down.count }
 }
 
 spec fn is_within(inner: Dimensions, outer: Dimensions) -> Bool {

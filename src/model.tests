@@ -88,7 +88,7 @@ pub fn Job.turns(self) -> List<Turn> {
   for at, box in @boxes {
     plan = plan_for(Dimensions { width: @width, height: @height }, box)
     line.add(" {labels[at]}={box.mode.name}:{box.width}x{box.height}{box.options.spelled()}")
-    promise.add(" {labels[at]}={plan.across.count}x{plan.down.count}")
+    promise.add(" {labels[at]}={plan.output.width}x{plan.output.height}")
     for y, row in shrink(image, box.options.conversion(format), plan) {
       last_under = source_of(plan.down, (y + 1) * plan.down.length - 1)
       turns[last_under].reply.extend(concat(["row {labels[at]} {y} {row.size}\n", row]))
@@ -116,6 +116,7 @@ fn plan_for(source: Dimensions, wanted: Wanted) -> Plan {
     source,
     across: Axis { start: left, length: crop.width, count: output.width },
     down: Axis { start: top, length: crop.height, count: output.height },
+    output,
   }
 }
 

@@ -32,7 +32,7 @@ pub type Request {
   claim has_distinct_labels(@versions)
   // These limits bound a request's memory.
   claim 1 <= @versions.size <= 32
-  claim @versions.sum(version => version.plan.across.count) <= 100_000
+  claim @versions.sum(version => version.plan.output.width) <= 100_000
 
 pub spec fn has_distinct_labels(versions: [Version]) -> Bool {
   every later in 0..versions.size {
@@ -89,7 +89,7 @@ pub fn parse_request(line: [u8]) -> Request {
   var versions = List<Version>()
   for size in sizes { versions.push(parse_version(size, source, format, versions)) }
 
-  total_width = versions.sum(version => version.plan.output().width)
+  total_width = versions.sum(version => version.plan.output.width)
   if total_width > max_total_width { fail Refusal.too_wide }
   Request { source, format, versions }
 }
@@ -152,7 +152,7 @@ pub fn promise_line(request: Request) -> Text {
   for at, version in request.versions {
     invariant line == "ok".bytes + promised_sizes(request.versions[..at])
 
-    output = version.plan.output()
+    output = version.plan.output
     line.add(" {version.label}={output.width}x{output.height}")
   }
 

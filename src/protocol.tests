@@ -119,7 +119,7 @@ test "a request of any size is read as it was written" (
     line.add(" {label}={mode.name}:{box.width}x{box.height}{options.spelled()}")
     plan = geometry.plan(source, mode, box)
     expected.push(Version { label, plan, conversion: options.conversion(format) })
-    total_width += plan.across.count
+    total_width += plan.output.width
   }
 
   if total_width > 100_000 {

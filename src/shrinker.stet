@@ -1,5 +1,5 @@
-// Makes one version of an image from its rows, and keeps none of them. Distances are in the units
-// that strip.stet describes.
+// Makes one version's picture from an image's rows, and keeps none of them. Distances are in the
+// units that strip.stet describes.
 part proofs/shrinker
 
 import ./formats { Conversion, Format }
@@ -31,9 +31,9 @@ pub type Shrinker {
   // Exactly those rows have been given whose whole area has arrived.
   claim @rows_given * @plan.down.length <= reach(@plan.down, @rows_taken)
   claim reach(@plan.down, @rows_taken) < (@rows_given + 1) * @plan.down.length
-  // By the end of the source, that's every row that was promised.
-  claim @rows_given <= @plan.output().height
-  claim if @rows_taken == @plan.source.height { @rows_given == @plan.output().height }
+  // By the end of the source, that's every row of the picture.
+  claim @rows_given <= @plan.down.count
+  claim if @rows_taken == @plan.source.height { @rows_given == @plan.down.count }
 
 spec fn all_hold_totals(
   sums: [Totals],
@@ -85,7 +85,7 @@ pub fn Shrinker.add_row(edit self, row: [u8]) -> Row? {
   claim @rows_given == old @rows_given + if result is none { 0 } else { 1 }
   claim if result is some(finished) {
     finished.index == old @rows_given
-      and finished.bytes.size == @plan.output().width * bytes_per_pixel(@conversion.to)
+      and finished.bytes.size == @plan.across.count * bytes_per_pixel(@conversion.to)
   }
 
   claim @seen == old @seen + [row]
