@@ -199,7 +199,8 @@ pub proof fn a_solid_color_stays(
   its_own_format_keeps_a_pixel(sample, format)
 }
 
-spec fn exact_value(sample: [u8], format: Format) -> ExactPixel {
+// The first pixel of `sample`.
+pub spec fn exact_value(sample: [u8], format: Format) -> ExactPixel {
   ExactPixel {
     red: mean(color_at(sample, format, 0, :red), 1),
     green: mean(color_at(sample, format, 0, :green), 1),

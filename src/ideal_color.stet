@@ -49,6 +49,18 @@ pub spec fn background_of(conversion: Conversion) -> Background? {
   conversion.on
 }
 
+// The background by itself, which is opaque.
+pub spec fn background_in(background: Background, format: Format) -> ExactPixel {
+  (red, green, blue) = (257 * background.red, 257 * background.green, 257 * background.blue)
+  gray = mean(299 * red + 587 * green + 114 * blue, 1000)
+  alpha = fraction(1, 1)
+  if format is :gray8 | :gray16 {
+    return ExactPixel { red: gray, green: gray, blue: gray, alpha }
+  }
+
+  ExactPixel { red: mean(red, 1), green: mean(green, 1), blue: mean(blue, 1), alpha }
+}
+
 pub spec fn on_background(pixel: ExactPixel, background: Background) -> ExactPixel {
   ExactPixel {
     red: blended(pixel.red, pixel.alpha, background.red),

@@ -147,6 +147,17 @@ pub fn shrink(image: Image, conversion: Conversion, plan: Plan) -> Image {
   }))
 }
 
+pub fn margin_pixel(image: Image, conversion: Conversion) -> List<u8> {
+  color = if conversion.on is some(on) {
+    [on.red, on.green, on.blue, 255].map(sample => ratio(sample, 255))
+  } else {
+    corner = decode(image[0], conversion.from)[0]
+    corner.map(sample => ratio(sample, largest_sample(conversion.from)))
+  }
+
+  convert(color, conversion)
+}
+
 // The source pixel that a pixel of the enlarged crop comes from.
 fn source_of(axis: Axis, fine: Int) -> Int { axis.start + fine / axis.count }
 

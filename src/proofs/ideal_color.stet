@@ -113,17 +113,6 @@ proof fn equals_combine_alike(a: Fraction, b: Fraction, c: Fraction, d: Fraction
   claim a.times(c).equals(b.times(d)) and a.plus(c).equals(b.plus(d))
 }
 
-pub spec fn background_in(background: Background, format: Format) -> ExactPixel {
-  (red, green, blue) = (257 * background.red, 257 * background.green, 257 * background.blue)
-  gray = mean(299 * red + 587 * green + 114 * blue, 1000)
-  alpha = fraction(1, 1)
-  if format is :gray8 | :gray16 {
-    return ExactPixel { red: gray, green: gray, blue: gray, alpha }
-  }
-
-  ExactPixel { red: mean(red, 1), green: mean(green, 1), blue: mean(blue, 1), alpha }
-}
-
 pub proof fn only_the_background_shows(
   pixel: ExactPixel,
   conversion: Conversion,
