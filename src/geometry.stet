@@ -20,6 +20,15 @@ pub data Plan { source: Dimensions, across: Axis, down: Axis, output: Dimensions
     across.count <= output.width,
     down.count <= output.height
 
+pub fn Plan.has_margins(self) -> Bool {
+  @across.count < @output.width or @down.count < @output.height
+}
+
+// The right and the bottom get any odd pixel.
+pub fn Plan.left_margin(self) -> Position { (@output.width - @across.count) / 2 }
+
+pub fn Plan.top_margin(self) -> Position { (@output.height - @down.count) / 2 }
+
 pub fn plan(source: Dimensions, mode: Mode, box: Dimensions) -> Plan {
   claim never panics
   claim result.source == source

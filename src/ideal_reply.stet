@@ -2,8 +2,9 @@
 // none of the code that it judges.
 part proofs/ideal_reply
 
-import ./geometry { Axis }
+import ./geometry { Axis, Plan }
 import ./ideal { bytes_per_pixel, is_ideal_row }
+import ./ideal_canvas { top_of }
 import ./protocol { Label, Request, Version, has_distinct_labels }
 
 pub spec type Reply = promise | row(version: Version, y: Int) | done
@@ -44,7 +45,16 @@ pub spec fn rows_finished_by(versions: [Version], source_y: Int) -> [Reply] {
     + if is_finished { [Reply.row(version, y)] } else { [] }
 }
 
-// How many output rows lie wholly over the first `arrived` source rows.
+// How many of a version's rows are due once that many source rows have arrived. The top margin is
+// due with the first, and the bottom margin with the last.
+pub spec fn rows_due(plan: Plan, arrived: Int) -> Int {
+  bottom = plan.output.height - plan.down.count - top_of(plan)
+  (if arrived > 0 { top_of(plan) } else { 0 })
+    + rows_covered(plan.down, arrived)
+    + (if arrived >= plan.source.height { bottom } else { 0 })
+}
+
+// How many of a picture's rows lie wholly over the first `arrived` source rows.
 pub spec fn rows_covered(down: Axis, arrived: Int) -> Int {
   min(max(arrived - down.start, 0), down.length) * down.count / down.length
 }

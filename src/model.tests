@@ -147,6 +147,22 @@ pub fn shrink(image: Image, conversion: Conversion, plan: Plan) -> Image {
   }))
 }
 
+// Pastes the picture onto the middle of a blank tile.
+pub fn paste(image: Image, conversion: Conversion, plan: Plan) -> Image {
+  blank = margin_pixel(image, conversion)
+  var tile = List.filled(plan.output.height, range(plan.output.width).flat_map(_ => blank))
+  left = first_margin(plan.output.width, plan.across.count)
+  top = first_margin(plan.output.height, plan.down.count)
+  for y, row in shrink(image, conversion, plan) {
+    for at, byte in row { tile[top + y][left * blank.size + at] = byte }
+  }
+
+  tile
+}
+
+// The spare pixels are dealt out in turn, beginning with the right or the bottom.
+fn first_margin(side: Int, picture: Int) -> Int { range(side - picture).count(at => at % 2 == 1) }
+
 pub fn margin_pixel(image: Image, conversion: Conversion) -> List<u8> {
   color = if conversion.on is some(on) {
     [on.red, on.green, on.blue, 255].map(sample => ratio(sample, 255))
