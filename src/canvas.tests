@@ -1,11 +1,11 @@
 import ./geometry { Dimensions }
-import ./model { Image, Small, noise }
+import ./model { Image, Small, noise, range }
 
 const gray: Conversion = Conversion { from: :gray8, to: :gray8 }
 
 fn padded(source: (Int, Int), box: (Int, Int)) -> Plan {
-  output = Dimensions { width: box.0, height: box.1 }
-  Plan { ..geometry.plan(Dimensions { width: source.0, height: source.1 }, :fit, output), output }
+  tile = Dimensions { width: box.0, height: box.1 }
+  geometry.plan(Dimensions { width: source.0, height: source.1 }, :pad, tile)
 }
 
 // The rows that are given after each source row.
@@ -43,4 +43,23 @@ test "it agrees with the model" (
   plan = padded(source, box)
   expect turns(image, plan, conversion).flat_map(rows => rows)
     == model.paste(image, conversion, plan)
+}
+
+test "without a background, a solid color fills the whole box with one color" (
+  source: (Small, Small),
+  box: (Small, Small),
+  from: formats.Format,
+  bytes: [u8; 8],
+) {
+  conversion = Conversion { from, to: each(formats.Format.all) }
+  dot = copy bytes[..from.pixel_size]
+  color = if conversion.to == from {
+    dot
+  } else {
+    turns([dot], padded((1, 1), (1, 1)), conversion)[0][0]
+  }
+
+  image = List.filled(source.1, range(source.0).flat_map(_ => dot))
+  expect turns(image, padded(source, box), conversion).flat_map(rows => rows)
+    == List.filled(box.1, range(box.0).flat_map(_ => color))
 }

@@ -7,7 +7,7 @@ pub type Position = Int where 0 <= it <= max_side
 
 pub data Dimensions { width: Side, height: Side }
 
-pub type Mode = fit | fill
+pub type Mode = fit | fill | pad
 
 // One direction of a picture: the `length` source pixels from `start` on become `count` pixels.
 pub data Axis { start: Position, length: Side, count: Side }
@@ -33,14 +33,14 @@ pub fn plan(source: Dimensions, mode: Mode, box: Dimensions) -> Plan {
   claim never panics
   claim result.source == source
   claim is_within(result.output, box) and is_within(picture_of(result), source)
-  claim result.output == picture_of(result)
+  claim result.output == if mode is :pad { box } else { picture_of(result) }
   claim is_centered(result.across, source.width) and is_centered(result.down, source.height)
-  claim if mode is :fit {
+  claim if mode is :fit | :pad {
     crop_of(result) == source
       and if is_within(source, box) {
-        result.output == source
+        picture_of(result) == source
       } else {
-        is_scaled_to_touch(result.output, source, box)
+        is_scaled_to_touch(picture_of(result), source, box)
       }
   }
 
@@ -50,13 +50,18 @@ pub fn plan(source: Dimensions, mode: Mode, box: Dimensions) -> Plan {
   }
 
   match mode {
-    :fit => centered(source, source, shrunk_to_fit(source, box))
+    :fit => fitted(source, box)
     :fill => {
       // Nothing is enlarged, so a box that the image doesn't cover only gives its shape.
       output = shrunk_to_fit(box, source)
       centered(source, largest_of_shape(box, source), output)
     }
+    :pad => Plan { ..fitted(source, box), output: box }
   }
+}
+
+fn fitted(source: Dimensions, box: Dimensions) -> Plan {
+  centered(source, source, shrunk_to_fit(source, box))
 }
 
 fn shrunk_to_fit(shape: Dimensions, bounds: Dimensions) -> Dimensions {

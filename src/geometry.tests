@@ -37,6 +37,16 @@ test "a fill has the box's dimensions, and shows the middle" {
   expect tall.down == Axis { start: 480, length: 40, count: 20 }
 }
 
+test "a pad has the box's dimensions, with the fit in its middle" {
+  page = plan(sized(4960, 7016), :pad, sized(200, 200))
+  expect page == Plan { ..plan(sized(4960, 7016), :fit, sized(200, 200)), output: sized(200, 200) }
+  expect (page.left_margin(), page.across.count, page.top_margin()) == (29, 141, 0)
+
+  dot = plan(sized(1, 1), :pad, sized(max_side, 4))
+  expect dot.output == sized(max_side, 4) and dot.across.count == 1 and dot.down.count == 1
+  expect (dot.left_margin(), dot.top_margin()) == (499_999, 1)
+}
+
 test "when the margins can't be equal, the right or the bottom loses the odd pixel" {
   expect plan(sized(5, 2), :fill, sized(1, 1)).across == Axis { start: 1, length: 2, count: 1 }
   expect plan(sized(2, 5), :fill, sized(1, 1)).down == Axis { start: 1, length: 2, count: 1 }

@@ -3,8 +3,8 @@
 part proofs/ideal_reply
 
 import ./geometry { Axis, Plan }
-import ./ideal { bytes_per_pixel, is_ideal_row }
-import ./ideal_canvas { top_of }
+import ./ideal { bytes_per_pixel }
+import ./ideal_canvas { is_version_row, top_of }
 import ./protocol { Label, Request, Version, has_distinct_labels }
 
 pub spec type Reply = promise | row(version: Version, y: Int) | done
@@ -39,10 +39,9 @@ pub spec fn rows_finished_by(versions: [Version], source_y: Int) -> [Reply] {
   claim every reply in result { reply is :row(_, _) }
 
   version = versions.last() else return []
-  y = rows_covered(version.plan.down, source_y)
-  is_finished = rows_covered(version.plan.down, source_y + 1) > y
   rows_finished_by(versions[..versions.size - 1], source_y)
-    + if is_finished { [Reply.row(version, y)] } else { [] }
+    + range_list(rows_due(version.plan, source_y), rows_due(version.plan, source_y + 1))
+      .map(y => Reply.row(version, y))
 }
 
 // How many of a version's rows are due once that many source rows have arrived. The top margin is
@@ -64,11 +63,11 @@ pub spec fn spells(bytes: [u8], reply: Reply, request: Request, rows: [List<u8>]
   match reply {
     :promise => bytes == "ok".bytes + promised_sizes(request.versions) + "\n".bytes
     :row(version, y) => {
-      size = version.plan.across.count * bytes_per_pixel(version.conversion.to)
+      size = version.plan.output.width * bytes_per_pixel(version.conversion.to)
       heading = row_heading(version.label, y, size)
       bytes.size == heading.size + size
         and bytes[..heading.size] == heading
-        and is_ideal_row(bytes[heading.size..], rows, version.conversion, version.plan, y)
+        and is_version_row(bytes[heading.size..], rows, version.conversion, version.plan, y)
     }
     :done => bytes == "done\n".bytes
   }
@@ -76,7 +75,7 @@ pub spec fn spells(bytes: [u8], reply: Reply, request: Request, rows: [List<u8>]
 
 pub spec fn promised_sizes(versions: [Version]) -> [u8] {
   versions.flat_map(version => {
-    " {version.label}={version.plan.across.count}x{version.plan.down.count}".bytes
+    " {version.label}={version.plan.output.width}x{version.plan.output.height}".bytes
   })
 }
 
@@ -97,7 +96,7 @@ spec fn rows_labeled(replies: [Reply], label: Label) -> [Reply] {
 pub proof fn each_promised_row_is_owed_once(request: Request, version: Version) {
   require request.versions.has(version)
   claim rows_labeled(replies_owed(request, request.source.height), version.label)
-    == range_list(0, version.plan.down.count).map(y => Reply.row(version, y))
+    == range_list(0, version.plan.output.height).map(y => Reply.row(version, y))
 
   rows_owed_under_a_label(request.versions, version, request.source.height)
 }

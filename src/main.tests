@@ -122,6 +122,78 @@ test "a bad format or option is refused in place of the promise" with scenarios 
   })
 }
 
+// A version's rows, from row `first` on.
+fn rows_of(label: Str, first: Int, rows: [List<u8>]) -> List<u8> {
+  var frames = List<u8>()
+  for at, row in rows {
+    frames.extend(concat(["row {label} {first + at} {row.size}\n", row]))
+  }
+
+  frames
+}
+
+test "a pad's top margin comes with the first source row, and its bottom with the last"
+    with scenarios {
+  with_server(() => {
+    expect send("a", "shrink 4x2:gray8 a=pad:2x3\n") == "ok a=2x3\n"
+    expect send("a", [10, 20, 30, 40]) == rows_of("a", 0, [[10, 10]])
+    expect send("a", [50, 60, 70, 80]) == concat([rows_of("a", 1, [[35, 55], [10, 10]]), "done\n"])
+  })
+}
+
+test "a pad isn't enlarged, and its odd pixels go to the right and the bottom" with scenarios {
+  with_server(() => {
+    expect send("a", "shrink 2x1:gray8 a=pad:5x2 b=pad:2x1\n") == "ok a=5x2 b=2x1\n"
+    expect send("a", [7, 9]) == concat([
+      rows_of("a", 0, [[7, 7, 9, 7, 7], [7, 7, 7, 7, 7]]),
+      rows_of("b", 0, [[7, 9]]),
+      "done\n",
+    ])
+  })
+}
+
+test "margins are the background if there's one, or else the top left pixel" with scenarios {
+  with_server(() => {
+    expect send("a", "shrink 1x2:rgb8 a=pad:3x2,on=0000ff b=pad:2x2,as=gray8\n")
+      == "ok a=3x2 b=2x2\n"
+    expect send("a", [255, 0, 0])
+      == rows_of("a", 0, [[0, 0, 255, 255, 0, 0, 0, 0, 255]]) + rows_of("b", 0, [[76, 76]])
+    expect send("a", [0, 255, 0]) == concat([
+      rows_of("a", 1, [[0, 0, 255, 0, 255, 0, 0, 0, 255]]),
+      rows_of("b", 1, [[150, 76]]),
+      "done\n",
+    ])
+  })
+}
+
+test "margins are at the version's depth" with scenarios {
+  line = "shrink 1x1:rgba16 a=pad:2x1 b=pad:2x1,as=rgba8,on=102030\n"
+  pixel = deep([258, 0, 65535, 65535])
+  with_server(() => {
+    expect send("a", concat([line, pixel]))
+      == reply_of("ok a=2x1 b=2x1", [pixel + pixel, [1, 0, 255, 255, 16, 32, 48, 255]])
+  })
+}
+
+test "each version sends all of its rows that are due before the next has its turn" with scenarios {
+  with_server(() => {
+    expect send("a", "shrink 1x2:gray8 a=pad:1x5 b=fit:1x2\n") == "ok a=1x5 b=1x2\n"
+    expect send("a", [1]) == rows_of("a", 0, [[1], [1]]) + rows_of("b", 0, [[1]])
+    expect send("a", [2])
+      == concat([rows_of("a", 2, [[2], [1], [1]]), rows_of("b", 1, [[2]]), "done\n"])
+  })
+}
+
+test "a pad's box is checked, and a bad mode is told all three" with scenarios {
+  with_server(() => {
+    expect send("a", "shrink 1x1 a=pad:100000x1 b=fit:1x1\n")
+      == "error too_wide the versions' widths may add up to at most 100000\n"
+    expect send("b", "shrink 1x1 a=pad:0x5\n")
+      == "error bad_dimensions dimensions are WxH, each from 1 to 1000000\n"
+    expect send("c", "shrink 1x1 a=PAD:1x1\n") == "error bad_mode the mode is fit, fill or pad\n"
+  })
+}
+
 test "each line and each row that's sent gets the model's reply" (job: Job) with scenarios {
   with_server(() => {
     for turn in job.turns() { expect send("a", turn.sent) == turn.reply }
@@ -470,7 +542,7 @@ fn SlowClient.end_with(edit self, finale: Finale) -> Ending {
         @send(List.filled(100_000, u8(7)))
       }
 
-      @owed.extend("error bad_mode the mode is fit or fill\n")
+      @owed.extend("error bad_mode the mode is fit, fill or pad\n")
       return :closed
     }
   }
@@ -527,6 +599,21 @@ test "an image that ends inside a sample is truncated" with scenarios {
     expect client.received == concat([
       "ok a=1x2\nrow a 0 2\n",
       [1, 2],
+      "error truncated the image ended before its last row\n",
+    ])
+  })
+}
+
+test "a truncated image gets its top margin, but not its bottom" with scenarios {
+  with_server(() => {
+    var client = SlowClient.connect()
+    client.send(concat(["shrink 1x2:gray8 a=pad:1x5 b=fit:1x2\n", [1]]))
+    Net.shutdown(client.socket)
+    expect client.read(0s) == :closed
+    expect client.received == concat([
+      "ok a=1x5 b=1x2\n",
+      rows_of("a", 0, [[1], [1]]),
+      rows_of("b", 0, [[1]]),
       "error truncated the image ended before its last row\n",
     ])
   })

@@ -89,9 +89,8 @@ pub fn Job.turns(self) -> List<Turn> {
     plan = plan_for(Dimensions { width: @width, height: @height }, box)
     line.add(" {labels[at]}={box.mode.name}:{box.width}x{box.height}{box.options.spelled()}")
     promise.add(" {labels[at]}={plan.output.width}x{plan.output.height}")
-    for y, row in shrink(image, box.options.conversion(format), plan) {
-      last_under = source_of(plan.down, (y + 1) * plan.down.length - 1)
-      turns[last_under].reply.extend(concat(["row {labels[at]} {y} {row.size}\n", row]))
+    for y, row in paste(image, box.options.conversion(format), plan) {
+      turns[due_with(plan, y)].reply.extend(concat(["row {labels[at]} {y} {row.size}\n", row]))
     }
   }
 
@@ -100,10 +99,18 @@ pub fn Job.turns(self) -> List<Turn> {
   turns
 }
 
+// The source row that a version's row is due with.
+fn due_with(plan: Plan, y: Int) -> Int {
+  in_picture = y - first_margin(plan.output.height, plan.down.count)
+  if in_picture < 0 { return 0 }
+  if in_picture >= plan.down.count { return plan.source.height - 1 }
+  source_of(plan.down, (in_picture + 1) * plan.down.length - 1)
+}
+
 fn plan_for(source: Dimensions, wanted: Wanted) -> Plan {
   box = Dimensions { width: wanted.width, height: wanted.height }
-  (crop, output) = match wanted.mode {
-    :fit => (source, scaled(source, min(scale_to_touch(source, box), 1.0)))
+  (crop, picture) = match wanted.mode {
+    :fit | :pad => (source, scaled(source, min(scale_to_touch(source, box), 1.0)))
     :fill => {
       scale = scale_to_touch(box, source)
       (scaled(box, scale), scaled(box, min(scale, 1.0)))
@@ -114,9 +121,9 @@ fn plan_for(source: Dimensions, wanted: Wanted) -> Plan {
   top = (source.height - crop.height) / 2
   Plan {
     source,
-    across: Axis { start: left, length: crop.width, count: output.width },
-    down: Axis { start: top, length: crop.height, count: output.height },
-    output,
+    across: Axis { start: left, length: crop.width, count: picture.width },
+    down: Axis { start: top, length: crop.height, count: picture.height },
+    output: if wanted.mode is :pad { box } else { picture },
   }
 }
 

@@ -61,7 +61,7 @@ table explain(refusal: Refusal) -> Text {
   :bad_request     => "expected shrink WxH LABEL=MODE:WxH ..."
   :bad_dimensions  => "dimensions are WxH, each from 1 to {max_side}"
   :bad_label       => "a label is 1 to {max_label_size} letters, digits, - or _"
-  :bad_mode        => "the mode is fit or fill"
+  :bad_mode        => "the mode is fit, fill or pad"
   :bad_format      => "a format is gray8, gray16, rgb8, rgb16, rgba8 or rgba16"
   :bad_option      => "the options are as=FORMAT and on=RRGGBB, each once at most"
   :duplicate_label => "each size needs a label of its own"

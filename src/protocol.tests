@@ -101,6 +101,11 @@ test "the versions may be 100,000 pixels wide in all" {
   expect answer("shrink 200000x1 a=fit:99999x1 b=fit:2x1") == "too_wide"
 }
 
+test "a pad is as wide as its box, however small the image is" {
+  expect answer("shrink 1x1 a=pad:99999x1 b=fit:1x1") == "ok a=99999x1 b=1x1\n"
+  expect answer("shrink 1x1 a=pad:100000x1 b=fit:1x1") == "too_wide"
+}
+
 type LabelSize = Int where 1 <= it <= 32
 
 // Labels may be alike up to their last character.

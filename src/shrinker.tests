@@ -68,9 +68,9 @@ test "a solid color stays the same" (
   color = bytes[..format.pixel_size]
   image = List.filled(height, range(width).flat_map(_ => color))
   plan = plan_for(image, mode, box.0, box.1, format)
-  solid_row = range(plan.output.width).flat_map(_ => color)
+  solid_row = range(plan.across.count).flat_map(_ => color)
   expect shrink(image, plan, Conversion { from: format, to: format })
-    == List.filled(plan.output.height, solid_row)
+    == List.filled(plan.down.count, solid_row)
 }
 
 test "a converted solid color is the same one color at every size" (
@@ -85,6 +85,6 @@ test "a converted solid color is the same one color at every size" (
   color = shrink(dot, plan_for(dot, :fit, 1, 1, conversion.from), conversion)[0]
   image = List.filled(height, range(width).flat_map(_ => dot[0]))
   plan = plan_for(image, mode, box.0, box.1, conversion.from)
-  solid_row = range(plan.output.width).flat_map(_ => color)
-  expect shrink(image, plan, conversion) == List.filled(plan.output.height, solid_row)
+  solid_row = range(plan.across.count).flat_map(_ => color)
+  expect shrink(image, plan, conversion) == List.filled(plan.down.count, solid_row)
 }

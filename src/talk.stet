@@ -4,14 +4,14 @@ part proofs/talk
 import net
 import tasks
 import server/listener
+import ./canvas { Canvas }
 import ./formats { max_pixel_size }
 import ./geometry { max_side }
 import ./ideal_reply {
-  is_error_line, replies_owed, rows_covered, rows_finished_by, rows_owed, rows_read,
-  source_row_size, spells,
+  is_error_line, replies_owed, rows_due, rows_finished_by, rows_owed, rows_read, source_row_size,
+  spells,
 }
 import ./protocol { Refusal, Request, Version }
-import ./shrinker { Shrinker }
 import ./wire { Wire }
 
 // The largest request holds an 8 MB source row, 6.4 MB of totals, two copies of a finished row of
@@ -116,20 +116,28 @@ fn shrink_image(edit connection: listener.Connection, edit wire: Wire, request: 
   claim never uses network except [Wire.send, read_row]
 
   // Other clients and a shutdown get their turn before each version of each row.
-  claim before Shrinker.add_row { Shrinker.add_row.calls.size < let_others_run.calls.size }
+  claim before Canvas.add_row { Canvas.add_row.calls.size < let_others_run.calls.size }
+
+  // They also get one between any two rows that are sent, however tall a margin is.
+  claim before Canvas.next_row {
+    after Canvas.next_row returned _ { let_others_run called }
+  }
 
   spec earlier = connection.consumed
   wire.send(connection, protocol.promise_line(request))
 
-  var shrinkers = request.versions.map(version => Shrinker(version.plan, version.conversion))
+  var canvases = request.versions.map(version => Canvas(version.plan, version.conversion))
   var row = List<u8>()
   spec var rows = List<List<u8>>()
   for y in 0..request.source.height {
     invariant rows.size == y and rows == rows_read(request, earlier, connection.consumed)
     invariant connection.consumed.size == earlier.size + y * source_row_size(request)
-    invariant every at in 0..shrinkers.size { has_seen(shrinkers[at], request.versions[at], rows) }
+    invariant every at in 0..canvases.size {
+      has_answered(canvases[at], request.versions[at], rows)
+    }
+
     invariant Wire.send.calls.size == 1 + rows_owed(request.versions, y).size
-    invariant Shrinker.add_row.calls.size == let_others_run.calls.size
+    invariant Canvas.add_row.calls.size <= let_others_run.calls.size
 
     spec consumed = connection.consumed
     read_row(edit connection, edit wire, edit row, request.source.width * request.format.pixel_size)
@@ -138,26 +146,41 @@ fn shrink_image(edit connection: listener.Connection, edit wire: Wire, request: 
     spec rows = rows + [row]
     for at, version in request.versions {
       invariant connection.consumed == consumed + row
-      invariant shrinkers.size == request.versions.size
-      invariant every done in 0..at { has_seen(shrinkers[done], request.versions[done], rows) }
-      invariant every later in at..shrinkers.size {
-        has_seen(shrinkers[later], request.versions[later], above)
+      invariant canvases.size == request.versions.size
+      invariant every done in 0..at { has_answered(canvases[done], request.versions[done], rows) }
+      invariant every later in at..canvases.size {
+        has_answered(canvases[later], request.versions[later], above)
       }
 
       invariant Wire.send.calls.size
         == 1
           + rows_owed(request.versions, y).size
           + rows_finished_by(request.versions[..at], y).size
-      invariant Shrinker.add_row.calls.size == let_others_run.calls.size
+      invariant Canvas.add_row.calls.size <= let_others_run.calls.size
 
       let_others_run()
-      proof the_next_reply(request, y, at)
-      proof covered_rows_are_given(shrinkers[at])
-      output = shrinkers[at].add_row(row)
-      proof covered_rows_are_given(shrinkers[at])
-      if output is some(finished) {
-        wire.send(connection, protocol.row_frame(version.label, finished))
+      canvases[at].add_row(row)
+      while canvases[at].has_row() {
+        invariant canvases.size == request.versions.size
+        invariant every done in 0..at { has_answered(canvases[done], request.versions[done], rows) }
+        invariant every later in at + 1..canvases.size {
+          has_answered(canvases[later], request.versions[later], above)
+        }
+
+        invariant has_seen(canvases[at], version, rows)
+        invariant canvases[at].rows_given >= rows_due(version.plan, y)
+        invariant Wire.send.calls.size
+          == 1
+            + rows_owed(request.versions, y).size
+            + rows_finished_by(request.versions[..at], y).size
+            + canvases[at].rows_given
+            - rows_due(version.plan, y)
+        invariant Canvas.add_row.calls.size <= let_others_run.calls.size
+
+        proof the_next_reply(request, y, at, canvases[at].rows_given)
+        wire.send(connection, protocol.row_frame(version.label, canvases[at].next_row()))
         wire.note_row_sent()
+        if canvases[at].has_row() { let_others_run() }
       }
     }
   }
@@ -165,7 +188,7 @@ fn shrink_image(edit connection: listener.Connection, edit wire: Wire, request: 
   wire.send(connection, protocol.done_line)
 }
 
-// The widest row takes long enough, in many sizes, to hold up other clients.
+// The widest row takes long enough, in many sizes, to hold up other clients. So does a margin.
 fn let_others_run() {
   if not tasks.yield_now() { fail listener.EndReason.draining }
 }

@@ -200,7 +200,8 @@ def a_refusal_comes_after_the_replies_to_earlier_images():
         connection.sendall(b"shrink 1x1 a=zoom:1x1\n")
         reply = solid_reply(800, 600)
         assert len(reply) == 1_928_908
-        assert read_to_end(connection) == 2 * reply + b"error bad_mode the mode is fit or fill\n"
+        refusal = b"error bad_mode the mode is fit, fill or pad\n"
+        assert read_to_end(connection) == 2 * reply + refusal
 
 
 def a_client_pauses_its_sending_to_catch_up():

@@ -6,18 +6,17 @@ proof fn rows_owed_under_a_label(versions: [Version], version: Version, arrived:
   require has_distinct_labels(versions), versions.has(version), arrived >= 0
   decreases arrived
   claim rows_labeled(rows_owed(versions, arrived), version.label)
-    == range_list(0, rows_covered(version.plan.down, arrived)).map(y => Reply.row(version, y))
+    == range_list(0, rows_due(version.plan, arrived)).map(y => Reply.row(version, y))
 
   if arrived > 0 {
     rows_owed_under_a_label(versions, version, arrived - 1)
     rows_finished_under_a_label(versions, version, arrived - 1)
-    one_row_at_a_time(version.plan.down, arrived - 1)
+    due_rows_stay_due(version.plan, arrived - 1)
   }
 }
 
-proof fn one_row_at_a_time(down: Axis, source_y: Int) {
-  claim 0 <= rows_covered(down, source_y) <= rows_covered(down, source_y + 1)
-  claim rows_covered(down, source_y + 1) <= rows_covered(down, source_y) + 1
+pub proof fn due_rows_stay_due(plan: Plan, source_y: Int) {
+  claim 0 <= rows_due(plan, source_y) <= rows_due(plan, source_y + 1)
 }
 
 proof fn rows_finished_under_a_label(versions: [Version], version: Version, source_y: Int) {

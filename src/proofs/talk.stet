@@ -2,14 +2,14 @@ part of talk
 
 // The lemmas that tie the loops of `shrink_image` to the replies in ideal_reply.stet.
 
-spec fn has_seen(shrinker: Shrinker, version: Version, rows: [List<u8>]) -> Bool {
-  shrinker.plan == version.plan
-    and shrinker.conversion == version.conversion
-    and shrinker.seen == rows
+spec fn has_seen(canvas: Canvas, version: Version, rows: [List<u8>]) -> Bool {
+  canvas.shrinker.plan == version.plan
+    and canvas.shrinker.conversion == version.conversion
+    and canvas.shrinker.seen == rows
 }
 
-proof fn covered_rows_are_given(shrinker: Shrinker) {
-  claim shrinker.rows_given == rows_covered(shrinker.plan.down, shrinker.seen.size)
+spec fn has_answered(canvas: Canvas, version: Version, rows: [List<u8>]) -> Bool {
+  has_seen(canvas, version, rows) and canvas.rows_given == rows_due(version.plan, rows.size)
 }
 
 proof fn reading_a_row(request: Request, earlier: [u8], input: [u8], row: [u8], y: Int) {
@@ -17,17 +17,14 @@ proof fn reading_a_row(request: Request, earlier: [u8], input: [u8], row: [u8], 
   claim rows_read(request, earlier, input + row) == rows_read(request, earlier, input) + [row]
 }
 
-// If source row `y` finishes a row of the version at `at`, this is its place among the replies.
-proof fn the_next_reply(request: Request, y: Int, at: Int) {
+// If source row `y` makes row `index` of the version at `at` due, this is its place in the replies.
+proof fn the_next_reply(request: Request, y: Int, at: Int, index: Int) {
   require y >= 0, 0 <= at < request.versions.size
 
   spec version = request.versions[at]
-  spec index = rows_covered(version.plan.down, y)
-  spec is_finished = rows_covered(version.plan.down, y + 1) > index
-  spec ahead = rows_finished_by(request.versions[..at], y).size
-  claim rows_finished_by(request.versions[..at + 1], y).size
-    == ahead + if is_finished { 1 } else { 0 }
-  claim if is_finished {
+  spec first = rows_due(version.plan, y)
+  spec ahead = rows_finished_by(request.versions[..at], y).size + index - first
+  claim if first <= index < rows_due(version.plan, y + 1) {
     replies_owed(request, y + 1).get(1 + rows_owed(request.versions, y).size + ahead)
       == some(ideal_reply.Reply.row(version, index))
   }
