@@ -1,3 +1,4 @@
+import ./formats { Format }
 import ./geometry { Dimensions }
 import ./model { Image, Small, noise, range }
 
@@ -48,10 +49,10 @@ test "it agrees with the model" (
 test "without a background, a solid color fills the whole box with one color" (
   source: (Small, Small),
   box: (Small, Small),
-  from: formats.Format,
+  from: Format,
   bytes: [u8; 8],
 ) {
-  conversion = Conversion { from, to: each(formats.Format.all) }
+  conversion = Conversion { from, to: each(Format.all) }
   dot = copy bytes[..from.pixel_size]
   color = if conversion.to == from {
     dot

@@ -678,3 +678,41 @@ test "a shutdown waits for a late reader whose image is done" with scenarios {
     expect client.received == concat([client.owed, shutting_down])
   })
 }
+
+// Its top margin is over 4 MiB, so the server is still painting that for as long as it's unread.
+fn SlowClient.with_tall_margin() -> SlowClient {
+  var client = SlowClient.connect()
+  client.send(concat(["shrink 1x2:gray8 a=pad:10000x1002\n", [7]]))
+  client.owed = concat(["ok a=10000x1002\n", rows_of("a", 0, half_of_the_tile())])
+  client
+}
+
+fn half_of_the_tile() -> List<List<u8>> { List.filled(501, List.filled(10_000, u8(7))) }
+
+test "a client that takes minutes to read a margin keeps its place in a full server"
+    with scenarios {
+  with_server_for_one(() => {
+    var client = SlowClient.with_tall_margin()
+    for turn in 1..=4 {
+      wait(50s)
+      expect send("new-{turn}", "shrink 1x1 v=fit:1x1\n") == busy
+      client.read_up_to(turn * 100_000)
+    }
+
+    client.read_up_to(client.owed.size)
+    wait(10s)
+    expect send("new-5", "shrink 1x1 v=fit:1x1\n") == busy
+    client.send([7])
+    expect client.read(0s) == :still_open
+    expect client.received == concat([client.owed, rows_of("a", 501, half_of_the_tile()), "done\n"])
+  })
+}
+
+test "a client that never reads its margin is reset after a minute" with scenarios {
+  with_server(() => {
+    var client = SlowClient.with_tall_margin()
+    wait(62s)
+    expect client.read(0s) == :reset
+    expect client.owed.starts_with(client.received)
+  })
+}

@@ -105,6 +105,11 @@ def the_tallest_image():
     assert shrink_solid(1, 1_000_000, b"\x01\x02\x03\x04", sizes) == "same=1x1000000 dot=1x1"
 
 
+def one_pixel_on_the_tallest_tile_and_on_one_of_400_mb():
+    assert shrink_solid(1, 1, b"\x01\x02\x03\x04", "a=pad:1x1000000") == "a=1x1000000"
+    assert shrink_solid(1, 1, b"RRGGBBAA", "a=pad:100000x500", ":rgba16") == "a=100000x500"
+
+
 def many_clients_beside_one_that_never_reads():
     with connect() as stuck, ThreadPoolExecutor(16) as pool:
         stuck.sendall(b"shrink 1000x1000000 v=fit:1000x1000000\n")
@@ -169,6 +174,15 @@ def a_client_sends_a_gray_page_before_it_reads():
         at = 0
         for y in range(height):
             at = reply.index(b"row %s %d %d\n" % (label, y, size) + bytes([200]) * size, at)
+
+
+def a_client_sends_a_page_for_a_tile_before_it_reads():
+    with connect() as connection:
+        connection.sendall(b"shrink 4960x7016:gray8 tile=pad:200x200,on=000000\n")
+        send_rows(connection, bytes([200]) * 4960, 7016)
+        row = bytes(29) + bytes([200]) * 141 + bytes(30)
+        rows = b"".join(b"row tile %d 200\n" % y + row for y in range(200))
+        expect_reply(connection, b"ok tile=200x200\n" + rows + b"done\n")
 
 
 def a_late_reader_gets_the_same_bytes_as_one_that_keeps_up():
@@ -348,6 +362,26 @@ def a_full_server_holds_the_largest_16_bit_requests_with_full_outboxes():
         list(pool.map(send_and_read_late, clients))
 
 
+def a_full_server_holds_the_largest_pads_with_full_outboxes():
+    def send_and_read_late(connection):
+        connection.sendall(b"shrink 1000000x101:rgba16 a=pad:100000x10\n")  # The fit is 99010x10.
+        send_rows(connection, row, 51)  # Their replies are within the 4 MiB.
+        all_have_sent.wait(60)
+        sending = pool.submit(send_rows, connection, row, 50)
+        time.sleep(4)  # The outboxes fill up.
+        with connection.makefile("rb") as replies:
+            assert replies.read(len(owed)) == owed
+        sending.result()
+
+    row = b"RRGGBBAA" * 1_000_000
+    rows = b"".join(b"row a %d 800000\n" % y + row[:800_000] for y in range(10))
+    owed = b"ok a=100000x10\n" + rows + b"done\n"
+    all_have_sent = Barrier(8)
+    with ExitStack() as stack, ThreadPoolExecutor(16) as pool:
+        clients = [stack.enter_context(connect_with_small_buffer()) for _ in range(8)]
+        list(pool.map(send_and_read_late, clients))
+
+
 SHUTTING_DOWN = b"error shutting_down the server is stopping, so try again later\n"
 
 
@@ -390,6 +424,31 @@ def clients_whose_rows_are_being_shrunk_are_told_of_a_shutdown(server):
         assert told >= 8, f"only {told} of 12 clients were told"
 
 
+def the_largest_margin_holds_up_neither_a_client_nor_a_shutdown(server):
+    def read_margin(replies):
+        """Returns what follows the last whole row."""
+        row, y = b"RRGGBBAA" * 100_000, 0
+        while (line := replies.readline()) == b"row a %d 800000\n" % y:
+            assert replies.read(800_000) == row
+            y += 1
+        return line + replies.read()
+
+    with connect() as heavy, heavy.makefile("rb") as replies, ThreadPoolExecutor() as pool:
+        heavy.sendall(b"shrink 1x1:rgba16 a=pad:100000x1000000\nRRGGBBAA")  # That's 800 GB.
+        assert replies.readline() == b"ok a=100000x1000000\n"
+        ending = pool.submit(read_margin, replies)
+        try:
+            with connect() as light:
+                for _ in range(20):
+                    light.sendall(TINY_IMAGE)
+                    expect_reply(light, TINY_REPLY)
+        finally:
+            server.terminate()
+
+        assert ending.result() == SHUTTING_DOWN
+    server.wait()
+
+
 def is_told_while_behind_and_still_sending(server):
     """The client's rows are few enough to wait in the network's buffers."""
 
@@ -426,12 +485,14 @@ with running_server():
     the_widest_image_in_the_most_and_the_widest_sizes()
     the_widest_16_bit_image()
     the_tallest_image()
+    one_pixel_on_the_tallest_tile_and_on_one_of_400_mb()
     many_clients_beside_one_that_never_reads()
     an_image_that_ends_in_the_middle_of_a_large_row()
 
 with running_server():
     a_client_sends_its_whole_image_before_it_reads()
     a_client_sends_a_gray_page_before_it_reads()
+    a_client_sends_a_page_for_a_tile_before_it_reads()
     a_late_reader_gets_the_same_bytes_as_one_that_keeps_up()
     a_late_reader_with_a_small_buffer_closes_its_sending_side()
     a_refusal_comes_after_the_replies_to_earlier_images()
@@ -451,6 +512,12 @@ with running_server(STET_CORES="1", STET_MEMORY="384M"):
 
 with running_server(STET_CORES="1", STET_MEMORY="384M"):
     a_full_server_holds_the_largest_16_bit_requests_with_full_outboxes()
+
+with running_server(STET_CORES="1", STET_MEMORY="384M"):
+    a_full_server_holds_the_largest_pads_with_full_outboxes()
+
+with running_server(STET_CORES="1") as server:
+    the_largest_margin_holds_up_neither_a_client_nor_a_shutdown(server)
 
 with running_server() as server:
     clients_whose_rows_are_being_shrunk_are_told_of_a_shutdown(server)
