@@ -1,9 +1,9 @@
 // Chooses the color of a version's margins, and paints them.
 import ./formats { Conversion, Format }
 import ./geometry { Position }
-import ./ideal { bytes_per_pixel, exact_value }
+import ./ideal { bytes_per_pixel, equals_have_the_same_samples, exact_value }
 import ./ideal_canvas { ideal_margin }
-import ./ideal_color { converted }
+import ./ideal_color { converted, equals_convert_alike }
 import ./pixel { Pixel, Sums, pixel_at }
 import ./totals { Totals }
 
@@ -27,6 +27,14 @@ fn first_pixel(row: [u8], conversion: Conversion) -> Pixel {
 
   var totals = Totals()
   totals.add(Sums.of(pixel_at(row, conversion.from, 0)).in_levels(conversion.from), 1)
+  spec exact = exact_value(row, conversion.from)
+  prove totals.average().equals(exact)
+  proof equals_convert_alike(totals.average(), exact, conversion)
+  proof equals_have_the_same_samples(
+    converted(totals.average(), conversion),
+    converted(exact, conversion),
+    conversion.to,
+  )
   totals.pixel(conversion)
 }
 

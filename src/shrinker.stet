@@ -22,7 +22,7 @@ pub type Shrinker {
   sums: List<Totals>,  // what has arrived of the area under each pixel of the next output row
   pub readonly seen: History = proof_only([]),  // the source rows so far
 }
-  claim @seen.size == @rows_taken
+  claim @seen.size == @rows_taken and @rows_taken <= @plan.source.height
   claim if @rows_given < @plan.down.count {
     all_hold_totals(@sums, @seen, @conversion.from, @plan, @rows_given)
   }

@@ -27,6 +27,16 @@ proof fn equals_are_rounded_alike(
   require a.equals(b), is_rounded(output, format, x, a)
   claim is_rounded(output, format, x, b)
 
+  equals_have_the_same_samples(a, b, format)
+}
+
+pub proof fn equals_have_the_same_samples(a: ExactPixel, b: ExactPixel, format: Format) {
+  require a.equals(b)
+  claim at_depth(a.red, format) == at_depth(b.red, format)
+  claim at_depth(a.green, format) == at_depth(b.green, format)
+  claim at_depth(a.blue, format) == at_depth(b.blue, format)
+  claim at_depth(a.alpha, format) == at_depth(b.alpha, format)
+
   top = if is_16_bit(format) { 65_535 } else { 255 }
   equals_round_alike(a.red, b.red, top)
   equals_round_alike(a.green, b.green, top)
