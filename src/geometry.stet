@@ -139,3 +139,8 @@ pub proof fn only_one_size_touches(
   require is_scaled_to_touch(a, shape, bounds), is_scaled_to_touch(b, shape, bounds)
   claim a == b
 }
+
+// A pad differs from the fit for the same box only by its margins.
+pub proof fn a_pad_is_the_fit_on_its_box(source: Dimensions, box: Dimensions) {
+  claim plan(source, :pad, box) == Plan { ..plan(source, :fit, box), output: box }
+}

@@ -1,8 +1,12 @@
 // Defines a version's rows, as its picture within any margins. Only claims use this, and it calls
 // none of the code that it judges.
-import ./formats { Conversion }
+part proofs/ideal_canvas
+
+import ./formats { Conversion, Format }
 import ./geometry { Plan }
-import ./ideal { bytes_per_pixel, exact_value, is_ideal_row, is_rounded }
+import ./ideal {
+  Quantity, average, bytes_per_pixel, exact_value, is_ideal_row, is_rounded, is_same_pixel, total,
+}
 import ./ideal_color { ExactPixel, background_in, converted }
 
 // It's the background that was asked for, or else the source's top left pixel.
@@ -42,4 +46,32 @@ pub spec fn is_version_row(
     and is_margin(output[..from * size], from, rows, conversion)
     and is_ideal_row(output[from * size..to * size], rows, conversion, plan, y - top_of(plan))
     and is_margin(output[to * size..], plan.output.width - to, rows, conversion)
+}
+
+// The promises about a pad follow from that definition.
+
+// Within its margins, each row of a pad is the fit's row, byte for byte.
+pub proof fn a_pads_picture_is_the_fit(
+  pad_row: [u8],
+  fit_row: [u8],
+  rows: [List<u8>],
+  conversion: Conversion,
+  pad: Plan,
+  fit: Plan,
+  y: Int,
+) {
+  require fit.output.width == fit.across.count, fit.output.height == fit.down.count
+  require pad == Plan { ..fit, output: pad.output }, 0 <= y < fit.output.height
+  require is_version_row(fit_row, rows, conversion, fit, y)
+  require is_version_row(pad_row, rows, conversion, pad, top_of(pad) + y)
+
+  spec size = bytes_per_pixel(conversion.to)
+  spec picture = pad_row[left_of(pad) * size..(left_of(pad) + fit.output.width) * size]
+  claim picture == fit_row
+
+  prove every x in 0..fit.output.width { is_same_pixel(conversion.to, picture, x, fit_row, x) } by {
+    margins_change_no_average(rows, conversion.from, pad, fit, x, y)
+  }
+
+  same_pixels_are_same_bytes(picture, fit_row, conversion.to, fit.output.width)
 }
