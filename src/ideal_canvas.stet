@@ -2,12 +2,16 @@
 // none of the code that it judges.
 part proofs/ideal_canvas
 
-import ./formats { Conversion, Format }
+import ./formats { Background, Conversion, Format }
 import ./geometry { Plan }
 import ./ideal {
-  Quantity, average, bytes_per_pixel, exact_value, is_ideal_row, is_rounded, is_same_pixel, total,
+  Quantity, alpha_at, at_depth, average, bytes_per_pixel, color_at, differ_only_in_hidden_colors,
+  equals_are_rounded_alike, exact_value, is_ideal_row, is_rounded, is_same_pixel, is_solid,
+  its_own_format_keeps_a_pixel, looks_same, total,
 }
-import ./ideal_color { ExactPixel, background_in, converted }
+import ./ideal_color {
+  ExactPixel, background_in, background_of, converted, only_the_background_shows,
+}
 
 // It's the background that was asked for, or else the source's top left pixel.
 pub spec fn ideal_margin(first_row: [u8], conversion: Conversion) -> ExactPixel {
@@ -74,4 +78,69 @@ pub proof fn a_pads_picture_is_the_fit(
   }
 
   same_pixels_are_same_bytes(picture, fit_row, conversion.to, fit.output.width)
+}
+
+// Without `on`, a solid color's margins are the one color that its picture is.
+pub proof fn a_solid_color_fills_the_margins(
+  margin: [u8],
+  width: Int,
+  rows: [List<u8>],
+  conversion: Conversion,
+  source_width: Int,
+  x: Int,
+  sample: [u8],
+) {
+  require is_margin(margin, width, rows, conversion), 0 <= x < width, conversion.on is none
+  require is_solid(rows, conversion.from, source_width, sample), source_width > 0
+
+  spec solid = exact_value(sample, conversion.from)
+  claim is_rounded(margin, conversion.to, x, converted(solid, conversion))
+  claim if conversion.to == conversion.from { is_same_pixel(conversion.to, margin, x, sample, 0) }
+
+  its_own_format_keeps_a_pixel(sample, conversion.from)
+}
+
+// Whatever the hidden colors are changed to, a visible margin stays the same.
+pub proof fn hidden_colors_never_show_in_margins(
+  a_margin: [u8],
+  a: [List<u8>],
+  b_margin: [u8],
+  b: [List<u8>],
+  width: Int,
+  conversion: Conversion,
+  source_width: Int,
+  x: Int,
+) {
+  require is_margin(a_margin, width, a, conversion), is_margin(b_margin, width, b, conversion)
+  require differ_only_in_hidden_colors(a, b, conversion.from, source_width)
+  require 0 <= x < width, source_width > 0
+  claim looks_same(a_margin, b_margin, conversion.to, x)
+
+  if background_of(conversion) is some(background) and alpha_at(a[0], conversion.from, 0) == 0 {
+    a_transparent_corner_gives_the_background(a_margin, width, a, conversion, x, background)
+    a_transparent_corner_gives_the_background(b_margin, width, b, conversion, x, background)
+  }
+}
+
+// That's the white that a format without alpha has, if there's no `on`.
+pub proof fn a_transparent_corner_gives_the_background(
+  margin: [u8],
+  width: Int,
+  rows: [List<u8>],
+  conversion: Conversion,
+  x: Int,
+  background: Background,
+) {
+  require is_margin(margin, width, rows, conversion), 0 <= x < width
+  require rows.first() is some(first_row) and alpha_at(first_row, conversion.from, 0) == 0
+  require background_of(conversion) == some(background)
+
+  spec expected = background_in(background, conversion.to)
+  claim is_rounded(margin, conversion.to, x, expected)
+
+  if conversion.on is none {
+    corner = exact_value(rows[0], conversion.from)
+    only_the_background_shows(corner, conversion, background)
+    equals_are_rounded_alike(margin, conversion.to, x, converted(corner, conversion), expected)
+  }
 }

@@ -17,7 +17,7 @@ proof fn solid_average(rows: [List<u8>], format: Format, plan: Plan, x: Int, y: 
   }
 }
 
-proof fn equals_are_rounded_alike(
+pub proof fn equals_are_rounded_alike(
   output: [u8],
   format: Format,
   x: Int,
@@ -44,7 +44,7 @@ pub proof fn equals_have_the_same_samples(a: ExactPixel, b: ExactPixel, format: 
   equals_round_alike(a.alpha, b.alpha, top)
 }
 
-proof fn its_own_format_keeps_a_pixel(sample: [u8], format: Format) {
+pub proof fn its_own_format_keeps_a_pixel(sample: [u8], format: Format) {
   spec kept = converted(exact_value(sample, format), Conversion { from: format, to: format })
   claim is_rounded(sample, format, 0, kept)
 
