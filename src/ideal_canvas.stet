@@ -122,7 +122,7 @@ pub proof fn hidden_colors_never_show_in_margins(
   }
 }
 
-// That's the white that a format without alpha has, if there's no `on`.
+// Where there's a background, as there always is without alpha, a hidden corner's margins are that.
 pub proof fn a_transparent_corner_gives_the_background(
   margin: [u8],
   width: Int,
