@@ -5,9 +5,9 @@ part proofs/ideal_canvas
 import ./formats { Background, Conversion, Format }
 import ./geometry { Plan }
 import ./ideal {
-  Quantity, alpha_at, at_depth, average, bytes_per_pixel, color_at, differ_only_in_hidden_colors,
-  equals_are_rounded_alike, exact_value, is_ideal_row, is_rounded, is_same_pixel, is_solid,
-  its_own_format_keeps_a_pixel, looks_same, total,
+  alpha_at, average, bytes_per_pixel, differ_only_in_hidden_colors, equals_are_rounded_alike,
+  exact_value, is_ideal_row, is_rounded, is_same_pixel, is_solid, its_own_format_keeps_a_pixel,
+  looks_same,
 }
 import ./ideal_color {
   ExactPixel, background_in, background_of, converted, only_the_background_shows,
@@ -140,6 +140,8 @@ pub proof fn a_transparent_corner_gives_the_background(
 
   if conversion.on is none {
     corner = exact_value(rows[0], conversion.from)
+
+    // With no alpha, the corner's own color counts for nothing in the blend.
     only_the_background_shows(corner, conversion, background)
     equals_are_rounded_alike(margin, conversion.to, x, converted(corner, conversion), expected)
   }

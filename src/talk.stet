@@ -137,7 +137,6 @@ fn shrink_image(edit connection: listener.Connection, edit wire: Wire, request: 
     }
 
     invariant Wire.send.calls.size == 1 + rows_owed(request.versions, y).size
-    invariant Canvas.add_row.calls.size <= let_others_run.calls.size
 
     spec consumed = connection.consumed
     read_row(edit connection, edit wire, edit row, request.source.width * request.format.pixel_size)
@@ -146,7 +145,6 @@ fn shrink_image(edit connection: listener.Connection, edit wire: Wire, request: 
     spec rows = rows + [row]
     for at, version in request.versions {
       invariant connection.consumed == consumed + row
-      invariant canvases.size == request.versions.size
       invariant every done in 0..at { has_answered(canvases[done], request.versions[done], rows) }
       invariant every later in at..canvases.size {
         has_answered(canvases[later], request.versions[later], above)
@@ -161,8 +159,9 @@ fn shrink_image(edit connection: listener.Connection, edit wire: Wire, request: 
       let_others_run()
       canvases[at].add_row(row)
       while canvases[at].has_row() {
-        invariant canvases.size == request.versions.size
         invariant every done in 0..at { has_answered(canvases[done], request.versions[done], rows) }
+
+        // The versions after this one have yet to take their turn at this source row.
         invariant every later in at + 1..canvases.size {
           has_answered(canvases[later], request.versions[later], above)
         }
@@ -175,7 +174,6 @@ fn shrink_image(edit connection: listener.Connection, edit wire: Wire, request: 
             + rows_finished_by(request.versions[..at], y).size
             + canvases[at].rows_given
             - rows_due(version.plan, y)
-        invariant Canvas.add_row.calls.size <= let_others_run.calls.size
 
         proof the_next_reply(request, y, at, canvases[at].rows_given)
         wire.send(connection, protocol.row_frame(version.label, canvases[at].next_row()))

@@ -12,30 +12,6 @@ proof fn margins_change_no_average(
 ) {
   require pad.source == fit.source, pad.across == fit.across, pad.down == fit.down
   claim average(rows, format, pad, x, y) == average(rows, format, fit, x, y)
-
-  prove every quantity: Quantity {
-    total(rows, format, pad, x, y, quantity) == total(rows, format, fit, x, y, quantity)
-  } by {
-    margins_change_no_total(rows, format, pad, fit, x, y, quantity)
-  }
-}
-
-proof fn margins_change_no_total(
-  rows: [List<u8>],
-  format: Format,
-  pad: Plan,
-  fit: Plan,
-  x: Int,
-  y: Int,
-  quantity: Quantity,
-) {
-  require pad.source == fit.source, pad.across == fit.across, pad.down == fit.down
-  decreases rows.size
-  claim total(rows, format, pad, x, y, quantity) == total(rows, format, fit, x, y, quantity)
-
-  if rows.size > 0 {
-    margins_change_no_total(rows[..rows.size - 1], format, pad, fit, x, y, quantity)
-  }
 }
 
 proof fn same_pixels_are_same_bytes(a: [u8], b: [u8], format: Format, width: Int) {
@@ -51,5 +27,5 @@ proof fn same_pixels_are_same_bytes(a: [u8], b: [u8], format: Format, width: Int
 proof fn a_pixel_decides_its_bytes(a: [u8], b: [u8], format: Format, x: Int, at: Int) {
   require 0 <= at < a.size, b.size == a.size, is_same_pixel(format, a, x, b, x)
   require x * bytes_per_pixel(format) <= at < (x + 1) * bytes_per_pixel(format)
-  claim a[at] == b[at] by { cases format }
+  claim a[at] == b[at]
 }
