@@ -28,8 +28,8 @@ def running_server(**settings):
     assert server.returncode == 0, server.returncode
 
 
-def connect():
-    return socket.create_connection(("127.0.0.1", PORT), timeout=60)
+def connect(address="127.0.0.1"):
+    return socket.create_connection(("127.0.0.1", PORT), timeout=60, source_address=(address, 0))
 
 
 def connect_with_small_buffer():
@@ -296,19 +296,22 @@ def a_heavy_row_does_not_hold_up_another_client():
     assert any(longest_wait_beside_a_heavy_row() < 1 / 3 for _ in range(30))
 
 
-def is_admitted(connection):
-    connection.sendall(b"shrink 1000000x1:rgba16 v=fit:100000x1\n")
+BUSY = b"error busy the server is full, so try again later\n"
+
+
+def is_admitted(connection, height=1):
+    connection.sendall(b"shrink 1000000x%d:rgba16 a=fill:100000x%d\n" % (height, height))
     with connection.makefile("rb") as replies:
         line = replies.readline()
-        if line == b"ok v=100000x1\n":
+        if line == b"ok a=100000x%d\n" % height:
             return True
-        assert line + replies.read() == b"error busy the server is full, so try again later\n", line
+        assert line + replies.read() == BUSY, line
         return False
 
 
 def finish_the_largest_request(connection):
     connection.sendall(b"RRGGBBAA" * 1_000_000)
-    expect_reply(connection, b"row v 0 800000\n" + b"RRGGBBAA" * 100_000 + b"done\n")
+    expect_reply(connection, b"row a 0 800000\n" + b"RRGGBBAA" * 100_000 + b"done\n")
 
 
 def a_full_server_says_busy_and_serves_those_it_let_in():
@@ -380,6 +383,38 @@ def a_full_server_holds_the_largest_pads_with_full_outboxes():
     with ExitStack() as stack, ThreadPoolExecutor(16) as pool:
         clients = [stack.enter_context(connect_with_small_buffer()) for _ in range(8)]
         list(pool.map(send_and_read_late, clients))
+
+
+def own_addresses(count):
+    return [f"127.0.0.{2 + n}" for n in range(count)]
+
+
+def admit(stack, addresses, height=1):
+    """Connects from each address in turn, and returns those that got in. The rest close."""
+    admitted = []
+    for address in addresses:
+        client = stack.enter_context(connect(address))
+        if is_admitted(client, height):
+            admitted.append(client)
+        else:
+            client.close()
+    return admitted
+
+
+def those_that_fit_get_in_and_finish(clients, places, height):
+    def send_and_read_late(connection):
+        sending = pool.submit(send_rows, connection, row, height)
+        time.sleep(4)
+        with connection.makefile("rb") as replies:
+            assert replies.read(len(owed)) == owed
+        sending.result()
+
+    row = b"RRGGBBAA" * 1_000_000
+    owed = b"".join(b"row a %d 800000\n" % y + row[:800_000] for y in range(height)) + b"done\n"
+    with ExitStack() as stack, ThreadPoolExecutor(2 * places) as pool:
+        admitted = admit(stack, own_addresses(clients), height)
+        assert len(admitted) == places, f"{len(admitted)} got in where {places} fit"
+        list(pool.map(send_and_read_late, admitted))
 
 
 SHUTTING_DOWN = b"error shutting_down the server is stopping, so try again later\n"
@@ -515,6 +550,15 @@ with running_server(STET_CORES="1", STET_MEMORY="384M"):
 
 with running_server(STET_CORES="1", STET_MEMORY="384M"):
     a_full_server_holds_the_largest_pads_with_full_outboxes()
+
+with running_server(STET_CORES="4", STET_MEMORY="192M"):
+    those_that_fit_get_in_and_finish(clients=40, places=4, height=16)
+
+with running_server(STET_CORES="4", STET_MEMORY="96M"):
+    those_that_fit_get_in_and_finish(clients=40, places=2, height=5)
+
+with running_server(STET_CORES="16", STET_MEMORY="768M"):
+    those_that_fit_get_in_and_finish(clients=120, places=16, height=16)
 
 with running_server(STET_CORES="1") as server:
     the_largest_margin_holds_up_neither_a_client_nor_a_shutdown(server)
