@@ -10,6 +10,7 @@ import subprocess
 import time
 from concurrent.futures import ThreadPoolExecutor
 from contextlib import ExitStack, contextmanager, suppress
+from itertools import product
 from threading import Barrier
 
 PORT = int(os.environ["PORT"])
@@ -417,6 +418,18 @@ def those_that_fit_get_in_and_finish(clients, places, height):
         list(pool.map(send_and_read_late, admitted))
 
 
+def count_places(megabytes, cores, addresses):
+    with running_server(STET_CORES=str(cores), STET_MEMORY=f"{megabytes}M"), ExitStack() as stack:
+        return len(admit(stack, addresses))
+
+
+def memory_alone_decides_how_many_get_in():
+    origins = [["127.0.0.1"] * 120, own_addresses(3) * 40, own_addresses(120)]
+    for megabytes, cores in product([48, 95, 96, 250, 768, 2000], [1, 3, 4, 16]):
+        counts = [count_places(megabytes, cores, addresses) for addresses in origins]
+        assert counts == [megabytes // 2 // 24] * 3, f"{megabytes} MB, {cores} cores: {counts} got in"
+
+
 SHUTTING_DOWN = b"error shutting_down the server is stopping, so try again later\n"
 
 
@@ -550,6 +563,8 @@ with running_server(STET_CORES="1", STET_MEMORY="384M"):
 
 with running_server(STET_CORES="1", STET_MEMORY="384M"):
     a_full_server_holds_the_largest_pads_with_full_outboxes()
+
+memory_alone_decides_how_many_get_in()
 
 with running_server(STET_CORES="4", STET_MEMORY="192M"):
     those_that_fit_get_in_and_finish(clients=40, places=4, height=16)
