@@ -15,6 +15,7 @@ None.
 9. Reading late never changes, drops or reorders a byte, and never makes the server's memory grow with my image's height or my box's.
 10. A `pad` is always exactly my box.
 11. The picture within a `pad`'s margins is the `fit`, byte for byte.
+12. The server never lets in more clients than it has memory for, wherever they come from.
 
 ## Other rules
 - A half is rounded up, both in a side's length and in a pixel's value.

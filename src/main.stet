@@ -20,12 +20,18 @@ data Options is cli.Cli {
 fn main() {
   Options { listen: address } = cli.read<Options>("thumbnails")
 
-  // Connections share nothing, so every core can serve its own.
-  cores.each(config.core_count(address.port, at_most: cores.count()), _ => {
+  // Unless it's given a number, the listener lets in extra clients on each core and from new
+  // addresses.
+  places = talk.options.effective_max_connections()
+  options = listener.Options { ..talk.options, max_connections: places }
+
+  // Connections share nothing, so every core can serve its own. A core can only drop its own
+  // clients to make room, so there are no more cores than places.
+  cores.each(config.core_count(address.port, at_most: min(cores.count(), places)), _ => {
     has_listened = listener.serve(
       address.host,
       address.port,
-      talk.options,
+      options,
       port => Console.line("listening on {address.line_with_port(port)}"),
       connection => talk.handle_connection(edit connection),
       talk.send_goodbye,

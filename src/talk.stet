@@ -23,6 +23,7 @@ pub const options: listener.Options = listener.Options {
   limits: tasks.Limits { cpu: :per_slice(10s), memory: 2 * max_request_memory },
   memory_per_connection: max_request_memory,
   files_per_connection: 0,
+  behind_proxy: true,  // Otherwise a public address would get fewer places than a private one.
 }
 
 pub fn handle_connection(edit connection: listener.Connection) {
