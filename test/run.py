@@ -14,12 +14,12 @@ from itertools import product
 from threading import Barrier
 
 PORT = int(os.environ["PORT"])
+COMMAND = [os.environ["PROGRAM"], "--listen", f"127.0.0.1:{PORT}"]
 
 
 @contextmanager
 def running_server(**settings):
-    command = [os.environ["PROGRAM"], "--listen", f"127.0.0.1:{PORT}"]
-    with subprocess.Popen(command, stdout=subprocess.PIPE, env=os.environ | settings) as server:
+    with subprocess.Popen(COMMAND, stdout=subprocess.PIPE, env=os.environ | settings) as server:
         try:
             assert server.stdout.readline().startswith(b"listening on ")
             yield server
@@ -430,6 +430,19 @@ def memory_alone_decides_how_many_get_in():
         assert counts == [megabytes // 2 // 24] * 3, f"{megabytes} MB, {cores} cores: {counts} got in"
 
 
+def refuses_to_start(**settings):
+    ending = subprocess.run(COMMAND, env=os.environ | settings, capture_output=True, timeout=10)
+    return ending.returncode == 1 and ending.stdout == b"" and b"48 MB" in ending.stderr
+
+
+def a_server_needs_48_mb():
+    for memory in ["16M", "24M", "47M"]:
+        assert refuses_to_start(STET_MEMORY=memory), memory
+
+    with running_server(STET_MEMORY="48M"):
+        those_that_fit_get_in_and_finish(clients=40, places=1, height=16)
+
+
 SHUTTING_DOWN = b"error shutting_down the server is stopping, so try again later\n"
 
 
@@ -564,6 +577,7 @@ with running_server(STET_CORES="1", STET_MEMORY="384M"):
 with running_server(STET_CORES="1", STET_MEMORY="384M"):
     a_full_server_holds_the_largest_pads_with_full_outboxes()
 
+a_server_needs_48_mb()
 memory_alone_decides_how_many_get_in()
 
 with running_server(STET_CORES="4", STET_MEMORY="192M"):
