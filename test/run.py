@@ -418,21 +418,27 @@ def those_that_fit_get_in_and_finish(clients, places, height):
         list(pool.map(send_and_read_late, admitted))
 
 
-def count_places(megabytes, cores, addresses):
-    with running_server(STET_CORES=str(cores), STET_MEMORY=f"{megabytes}M"), ExitStack() as stack:
+def refuses_to_start(**settings):
+    ending = subprocess.run(COMMAND, env=os.environ | settings, capture_output=True, timeout=10)
+    return ending.returncode == 1 and ending.stdout == b"" and b"48 MB" in ending.stderr
+
+
+def count_places(addresses, **settings):
+    with running_server(**settings), ExitStack() as stack:
         return len(admit(stack, addresses))
 
 
 def memory_alone_decides_how_many_get_in():
     origins = [["127.0.0.1"] * 120, own_addresses(3) * 40, own_addresses(120)]
-    for megabytes, cores in product([48, 95, 96, 250, 768, 2000], [1, 3, 4, 16]):
-        counts = [count_places(megabytes, cores, addresses) for addresses in origins]
-        assert counts == [megabytes // 2 // 24] * 3, f"{megabytes} MB, {cores} cores: {counts} got in"
-
-
-def refuses_to_start(**settings):
-    ending = subprocess.run(COMMAND, env=os.environ | settings, capture_output=True, timeout=10)
-    return ending.returncode == 1 and ending.stdout == b"" and b"48 MB" in ending.stderr
+    sizes = [megabytes << 20 for megabytes in [32, 48, 95, 96, 250, 768, 2000]] + [(48 << 20) - 1]
+    for size, cores in product(sizes, [1, 3, 4, 16]):
+        settings = {"STET_MEMORY": str(size), "STET_CORES": str(cores)}
+        places = size // 2 // (24 << 20)
+        if places == 0:
+            assert refuses_to_start(**settings), settings
+        else:
+            counts = [count_places(addresses, **settings) for addresses in origins]
+            assert counts == [places] * 3, (settings, counts)
 
 
 def a_server_needs_48_mb():
