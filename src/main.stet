@@ -7,6 +7,7 @@ must not panic
 import cli
 import cores
 import net
+import runtime
 import tasks
 import server/config
 import server/listener
@@ -16,9 +17,17 @@ data Options is cli.Cli {
   listen: net.Address,  // where clients connect
 }
 
+// Connections get half of the memory, and the listener lets one in even if it doesn't fit.
+const min_memory = 2 * talk.options.memory_per_connection
+
 // The exit code is 2 for a bad option, and 1 for any other failure.
 fn main() {
   Options { listen: address } = cli.read<Options>("thumbnails")
+
+  if runtime.read(:memory_limit) is some(limit) and limit < min_memory {
+    Log.line("the server needs {min_memory >> 20} MB of memory, and has {limit >> 20} MB")
+    tasks.quit(1)
+  }
 
   // Unless it's given a number, the listener lets in extra clients on each core and from new
   // addresses.
