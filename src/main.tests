@@ -716,3 +716,74 @@ test "a client that never reads its margin is reset after a minute" with scenari
     expect client.owed.starts_with(client.received)
   })
 }
+
+const small_image = "shrink 1x1 a=fit:1x1\nRGBA"
+const small_reply = "ok a=1x1\nrow a 0 4\nRGBAdone\n"
+
+fn SlowClient.send_turns(edit self, turns: [Turn]) {
+  for turn in turns {
+    @send(turn.sent)
+    @owed.extend(turn.reply)
+  }
+}
+
+// Returns what a new client is told, which then leaves.
+fn try_a_newcomer() -> List<u8> {
+  reply = send("newcomer", small_image)
+  close("newcomer")
+  reply
+}
+
+// The simulated network holds 64 KB, and counts it as received. With this provider it's still in
+// the server's socket, as it is when a real client has a small buffer.
+data SmallBuffer {}
+
+SmallBuffer is Net {
+  fn unacked_bytes(self, socket: net.Conn) -> Int {
+    max(Net.bytes_written(socket) - Reader.taken(), 0)
+  }
+
+  forward listen, listen_as, accept, connect, connect_public, read, read_some, peek, peer_key
+  forward write, write_pieces, write_counted, write_some, bytes_written
+  forward wait_for_any, wait_for_close, cancel_on_close, cancel_holder, keep_open, attach_to_task
+  forward shutdown, close, reset_on_close, is_open
+}
+
+shared port Reader = Progress { taken, note }
+
+type Progress { size: Size = 0 }
+
+fn Progress.taken(self) -> Size { @size }
+
+fn Progress.note(edit self, size: Size) { @size = size }
+
+fn with_server_for_one_slow_reader(scenario: fn()) {
+  scenarios.run(() => {
+    with Net = SmallBuffer {} { serve_one() }
+  }, scenario)
+}
+
+fn SlowClient.sip(edit self, size: Int) {
+  @read_up_to(min(@received.size + size, @owed.size))
+  Reader.note(@received.size)
+}
+
+test "a slow reader keeps its place in a full server, during an image or after it"
+    with scenarios, Reader = Progress {} {
+  turns = (Scan { width: 1000, kilobytes: 200, copies: 1 }).turns()
+  sent_first = each(11, turns.size)
+  with_server_for_one_slow_reader(() => {
+    var client = SlowClient.connect()
+    client.send_turns(turns[..sent_first])
+    for _ in 0..30 {
+      wait(10s)
+      client.sip(client.owed.size / 30)
+      expect try_a_newcomer() == busy
+    }
+
+    client.send_turns(turns[sent_first..])
+    client.send(small_image)
+    expect client.read(0s) == :still_open
+    expect client.received == concat([client.owed, small_reply])
+  })
+}
