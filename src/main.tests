@@ -787,3 +787,42 @@ test "a slow reader keeps its place in a full server, during an image or after i
     expect client.received == concat([client.owed, small_reply])
   })
 }
+
+// What a client has sent by the time that it begins to read slowly.
+type Standing = between_images | mid_line | mid_image | refused
+
+// It waits this many seconds before each sip, so it's never silent for a minute.
+type Pause = Int where 1 <= it <= 58
+type Sip = Int where 1 <= it <= 30_000
+
+test "a client that takes something every minute keeps its place, and gets every reply" (
+  scan: Scan,
+  sips: [(Pause, Sip); 8],
+) with scenarios, Reader = Progress {} {
+  standing = each(Standing.all)
+  (first, later, reply) = match standing {
+    :between_images => ("", small_image, small_reply)
+    :mid_line => (small_image[..9], small_image[9..], small_reply)
+    :mid_image => (small_image[..23], small_image[23..], small_reply)
+    :refused => ("shrink 1x1 a=zoom:1x1\n", "RGBA", "error bad_mode the mode is fit, fill or pad\n")
+  }
+
+  with_server_for_one_slow_reader(() => {
+    var client = SlowClient.connect()
+    client.send_turns(scan.turns())
+    client.send(first)
+    for (pause, sip) in sips {
+      if client.received.size == client.owed.size { break }
+      wait(Duration.from_seconds(pause))
+      expect try_a_newcomer() == busy
+      client.sip(sip)
+    }
+
+    // Its minute starts again with the last sip.
+    wait(58s)
+    expect try_a_newcomer() == busy
+    client.send(later)
+    expect client.read(0s) == if standing is :refused { :closed } else { :still_open }
+    expect client.received == concat([client.owed, reply])
+  })
+}
