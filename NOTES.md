@@ -16,6 +16,7 @@ None.
 10. A `pad` is always exactly my box.
 11. The picture within a `pad`'s margins is the `fit`, byte for byte.
 12. The server never lets in more clients than it has memory for, wherever they come from.
+13. As long as I keep taking my replies, I keep my connection and get all of them.
 
 ## Other rules
 - A half is rounded up, both in a side's length and in a pixel's value.
@@ -32,10 +33,10 @@ None.
 - Within the 4 MiB, a client keeps its connection as long as it sends or takes something every minute.
 - A shutdown takes four seconds at most, even if that resets some clients.
 - New clients wait in line when the cores are overloaded.
-- A client that sends very little keeps its place in a full server, if it gets a row or finishes an image every minute. Callers are trusted, and slow scanners matter.
-- A full server makes room for a new client by dropping one that hasn't sent a whole request line in its first five seconds, or one that has taken over a minute to send 16 KB of an image and has had no row back in that time. One that had rows earlier may get a minute more.
+- A client that sends very little keeps its place in a full server, if it gets a row, takes some of one or finishes an image every minute. Callers are trusted, and slow scanners matter.
+- A full server makes room for a new client by dropping one that hasn't sent a whole request line in its first five seconds, or one that has taken over a minute to send 16 KB of an image and has neither been sent a row nor taken any of one in that time. One that had rows earlier may get a minute more.
 - A client that stops sending partway through a request's line is closed with no `error`.
-- After a refusal, what a client still sends is thrown away. If it has been sent any rows, that goes on until it closes or is silent for a minute. Otherwise it has eight seconds.
+- After a refusal, what a client still sends is thrown away. If it has been sent any rows, that goes on until it closes, or neither sends nor takes anything for a minute. Otherwise it has eight seconds.
 - Of a request's faulty words, the leftmost decides the refusal. `too_many_sizes` comes after the image's word and before the versions'. `too_wide` is a fault of the whole request, so it comes last, even after a `bad_format` or a `bad_option`.
 - A repeated `as` is a `bad_option`, whatever format it names the second time.
 - Labels and the options' names are case-sensitive, and the words of a request may be separated by any run of spaces or tabs.

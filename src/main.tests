@@ -826,3 +826,38 @@ test "a client that takes something every minute keeps its place, and gets every
     expect client.received == concat([client.owed, reply])
   })
 }
+
+test "a slow reader that stops is timed out a minute after it last took something"
+    with scenarios, Reader = Progress {} {
+  turns = (Scan { width: 1000, kilobytes: 40, copies: 1 }).turns()
+  with_server_for_one_slow_reader(() => {
+    var client = SlowClient.connect()
+    client.send_turns(turns[..each(5, turns.size)])
+    wait(50s)
+    client.sip(1000)
+    wait(59s)
+    expect try_a_newcomer() == busy
+    wait(2s)
+    expect try_a_newcomer() == small_reply
+    expect client.read(0s) == :closed
+    expect client.received
+      == concat([client.owed, "error timed_out nothing arrived for too long\n"])
+  })
+}
+
+test "a slow scanner that leaves its rows in the socket loses its place in a full server"
+    with scenarios, Reader = Progress {} {
+  with_server_for_one_slow_reader(() => {
+    var client = SlowClient.connect()
+    client.send_turns((Scan { width: 1000, kilobytes: 40, copies: 1 }).turns()[..5])
+    for _ in 0..4 {
+      wait(50s)
+      client.send([7])
+    }
+
+    wait(1s)
+    expect try_a_newcomer() == small_reply
+    expect client.read(0s) == :closed
+    expect client.received == concat([client.owed, busy])
+  })
+}

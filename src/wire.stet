@@ -1,7 +1,8 @@
 // Reads from a client and sends to it, without making either wait for the other.
 //
 // The listener's sends and reads each wait for just one of those. So replies go through an outbox,
-// and the listener is only asked to read if there's input, or if no replies are waiting.
+// and the listener is only asked to read if there's input, or if no replies are waiting. It's only
+// left to time a client's silence once the client has taken every reply.
 import net
 import tasks
 import server/listener { Connection, EndReason }
@@ -13,9 +14,16 @@ const stall_timeout = 60s
 // This comes out of the 0.6 s that a shutdown keeps for last messages.
 const last_flush_timeout = 200ms
 
+// Nothing wakes us when a client takes a reply that the socket holds, so we look this often.
+const look_interval = 250ms
+
 const discard_size = 64 << 10
 
-pub type Wire { pub readonly outbox: Outbox, last_row: MonotonicTime? = none }
+pub type Wire {
+  pub readonly outbox: Outbox,
+  taken: Int = 0,                   // the bytes that the client's machine had, at the last look
+  last_row: MonotonicTime? = none,  // when a row was last sent, or a reply taken after one
+}
 
 pub fn Wire.new() -> Wire { Wire { outbox: Outbox() } }
 
@@ -54,17 +62,22 @@ pub fn Wire.read_line(edit self, edit connection: Connection, max_size: Size) ->
   claim never uses network except [
     Connection.fill_buffer,
     Connection.read_line,
+    Wire.fill_while_delivering,
     Wire.flush_until_input,
   ]
 
-  // The line's ending may take two more bytes.
-  while not connection.buffered().has('\n') and connection.buffered_size() < max_size + 2 {
-    if not @flush_until_input(edit connection) { break }
+  while needs_more_for_line(connection, max_size) and @flush_until_input(connection.socket) {
     connection.fill_buffer()
   }
 
   connection.mark_idle()  // A shutdown doesn't wait for a connection that is between requests.
+  while needs_more_for_line(connection, max_size) and @fill_while_delivering(edit connection) {}
   connection.read_line(max_size)
+}
+
+// The line's ending may take two more bytes.
+fn needs_more_for_line(connection: Connection, max_size: Size) -> Bool {
+  not connection.buffered().has('\n') and connection.buffered_size() < max_size + 2
 }
 
 pub fn Wire.read_some(edit self, edit connection: Connection, max_size: Size) -> List<u8> {
@@ -74,21 +87,31 @@ pub fn Wire.read_some(edit self, edit connection: Connection, max_size: Size) ->
     1 <= result.size <= max_size and connection.consumed == old connection.consumed + result
   }
 
-  claim fails == (Wire.flush_until_input failed or Connection.read_some failed)
-  claim never uses network except [Connection.read_some, Wire.flush_until_input]
+  claim fails
+    == (Wire.flush_until_input failed
+      or Wire.fill_while_delivering failed
+      or Connection.read_some failed)
+  claim never uses network except [
+    Connection.read_some,
+    Wire.fill_while_delivering,
+    Wire.flush_until_input,
+  ]
 
   // Finished rows go out before any more is taken from the socket.
   claim before Connection.read_some(now, _) {
     now.buffered_size() > 0 or Wire.flush_until_input returned _
   }
 
-  if connection.buffered_size() == 0 { _ = @flush_until_input(edit connection) }
+  if connection.buffered_size() == 0 and not @flush_until_input(connection.socket) {
+    _ = @fill_while_delivering(edit connection)
+  }
+
   connection.read_some(max_size)
 }
 
 // Returns true if there's input to read, or false once no replies are waiting.
-fn Wire.flush_until_input(edit self, edit connection: Connection) -> Bool {
-  claim @outbox.added == old @outbox.added and connection.consumed == old connection.consumed
+fn Wire.flush_until_input(edit self, socket: net.Conn) -> Bool {
+  claim @outbox.added == old @outbox.added
 
   // Neither side is left waiting for the other.
   claim before wait_for_client(_, or_input) { or_input }
@@ -99,13 +122,38 @@ fn Wire.flush_until_input(edit self, edit connection: Connection) -> Bool {
 
   claim never uses network except [Outbox.flush, Net.peek, wait_for_client]
 
-  is_getting_rows = @last_row is some(at) and Clock.monotonic() - at < stall_timeout
+  loop {
+    @outbox.flush(socket)
+    if @outbox.is_empty() { return false }
+    if Net.peek(socket) is not :quiet { return true }
+    wait_for_client(socket, or_input: true)
+  }
+}
+
+// Returns true if it has buffered more input, or false once the client has taken all that the
+// socket was given. A reply counts as taken when the client's machine has received it.
+fn Wire.fill_while_delivering(edit self, edit connection: Connection) -> Bool {
+  claim @outbox == old @outbox and connection.consumed == old connection.consumed
+  claim never uses network except [Connection.fill_buffer, Net.bytes_written, Net.unacked_bytes]
+
+  var last_progress = Clock.monotonic()
+  is_getting_rows = @last_row is some(at) and last_progress - at < stall_timeout
   connection.evict_when_full = if is_getting_rows { :never } else { :unused }
   loop {
-    @outbox.flush(connection.socket)
-    if @outbox.is_empty() { return false }
-    if Net.peek(connection.socket) is not :quiet { return true }
-    wait_for_client(connection.socket, or_input: true)
+    unacked = Net.unacked_bytes(connection.socket)
+    taken = Net.bytes_written(connection.socket) - unacked
+    if taken > replace(edit @taken, taken) {
+      last_progress = Clock.monotonic()
+      if @last_row is not none {
+        @last_row = last_progress
+        connection.evict_when_full = :never
+      }
+    }
+
+    if unacked == 0 { return false }
+    if Clock.monotonic() - last_progress >= stall_timeout { fail EndReason.idle }
+    tasks.limit_waits(look_interval, () => connection.fill_buffer()) catch :idle { continue }
+    return true
   }
 }
 
@@ -152,13 +200,17 @@ fn Wire.flush_all(edit self, socket: net.Conn) {
 
 // Closing while a client is still sending would reset it, and lose the rows that it has yet to
 // read. The listener only reads on for a few seconds, which isn't enough for a slow scan.
-pub fn Wire.linger(self, edit connection: Connection) {
-  claim never uses network except [Net.shutdown, Connection.read_some]
+pub fn Wire.linger(edit self, edit connection: Connection) {
+  claim never uses network except [Net.shutdown, Wire.fill_while_delivering, Connection.read_some]
 
   if @last_row is none { return }
   Net.shutdown(connection.socket)
   loop {
     connection.mark_idle()
+    if connection.buffered_size() == 0 {
+      _ = @fill_while_delivering(edit connection) catch _ { return }
+    }
+
     _ = connection.read_some(discard_size) catch _ { return }
   }
 }
