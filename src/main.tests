@@ -861,3 +861,21 @@ test "a slow scanner that leaves its rows in the socket loses its place in a ful
     expect client.received == concat([client.owed, busy])
   })
 }
+
+test "a client that's told busy can finish sending before it reads, and holds no place"
+    with scenarios {
+  with_server_for_one(() => {
+    expect send("first", "shrink 1x1 v=fit:1x1\n") == "ok v=1x1\n"
+    var client = SlowClient.connect()
+    client.send("shrink 4000x300 a=fit:200x200\n")
+    for second in 1..=5 {
+      wait(1s)
+      client.send(List.filled(960_000, u8(7)))
+      if second == 2 { close("first") }
+      if second == 3 { expect try_a_newcomer() == small_reply }
+    }
+
+    expect client.read(0s) == :closed
+    expect client.received == busy
+  })
+}

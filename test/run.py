@@ -386,6 +386,22 @@ def a_full_server_holds_the_largest_pads_with_full_outboxes():
         list(pool.map(send_and_read_late, clients))
 
 
+def a_client_that_is_told_busy_finishes_sending_and_holds_no_place():
+    with connect() as first, connect() as second:
+        assert is_admitted(first)
+        second.sendall(b"shrink 4000x300 a=fit:200x200\n")
+        for tenth in range(50):
+            second.sendall(COLOR * 4000 * 6)
+            time.sleep(0.1)
+            if tenth == 20:
+                first.close()
+            if tenth == 30:
+                with connect() as third:
+                    assert is_admitted(third)
+
+        assert read_to_end(second) == BUSY
+
+
 def own_addresses(count):
     return [f"127.0.0.{2 + n}" for n in range(count)]
 
@@ -582,6 +598,9 @@ with running_server(STET_CORES="1", STET_MEMORY="384M"):
 
 with running_server(STET_CORES="1", STET_MEMORY="384M"):
     a_full_server_holds_the_largest_pads_with_full_outboxes()
+
+with running_server(STET_MEMORY="64M"):
+    a_client_that_is_told_busy_finishes_sending_and_holds_no_place()
 
 a_server_needs_48_mb()
 memory_alone_decides_how_many_get_in()
