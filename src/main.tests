@@ -879,3 +879,35 @@ test "a client that's told busy can finish sending before it reads, and holds no
     expect client.received == busy
   })
 }
+
+type Gap = Int where 100 <= it <= 1900  // in milliseconds
+
+test "whatever a new client is refused for, it has eight seconds to finish sending" (
+  gaps: [Gap; 3],
+  size: Sip,
+) with scenarios {
+  long_line = "x".repeat(5000)
+  (line, error) = each(
+    ("shrink 4000x3000 a=fit:1x1\n", busy),
+    ("shrink 4000x3000 a=zoom:1x1\n", "error bad_mode the mode is fit, fill or pad\n"),
+    (long_line[..], "error line_too_long a request is at most 4096 bytes\n"),
+  )
+  with_server_for_one(() => {
+    if error == busy {
+      expect send("first", "shrink 1x1 v=fit:1x1\n") == "ok v=1x1\n"
+    }
+
+    var client = SlowClient.connect(), left = 7900, turn = 0
+    client.send(line)
+    while left > 0 {
+      gap = min(gaps[turn % 3], left)
+      wait(Duration.from_ms(gap))
+      client.send(List.filled(size, u8(7)))
+      left -= gap
+      turn += 1
+    }
+
+    expect client.read(0s) == :closed
+    expect client.received == error
+  })
+}
