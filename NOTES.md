@@ -1,7 +1,7 @@
 # Notes
 
 ## Open questions about the spec
-None.
+- Should a client that's dropped to make room get eight seconds to finish sending? It's told `busy` too, but its place isn't free until its connection is closed. For now it's cut off at once, so that the new client doesn't wait.
 
 ## Rules that must always hold
 1. Each version has exactly the dimensions that I was promised at the start: every row once, in order, at its full width, under its own label.
@@ -36,7 +36,7 @@ None.
 - A client that sends very little keeps its place in a full server, if it gets a row, takes some of one or finishes an image every minute. Callers are trusted, and slow scanners matter.
 - A full server makes room for a new client by dropping one that hasn't sent a whole request line in its first five seconds, or one that has taken over a minute to send 16 KB of an image and has neither been sent a row nor taken any of one in that time. One that had rows earlier may get a minute more.
 - A client that stops sending partway through a request's line is closed with no `error`.
-- After a refusal, what a client still sends is thrown away. If it has been sent any rows, that goes on until it closes, or neither sends nor takes anything for a minute. Otherwise it has eight seconds.
+- After a refusal, what a client still sends is thrown away. If it has been sent any rows, that goes on until it closes, or neither sends nor takes anything for a minute. Otherwise it has eight seconds, which a pause of two seconds ends unless it was told `busy`. A shutdown doesn't wait for those.
 - Of a request's faulty words, the leftmost decides the refusal. `too_many_sizes` comes after the image's word and before the versions'. `too_wide` is a fault of the whole request, so it comes last, even after a `bad_format` or a `bad_option`.
 - A repeated `as` is a `bad_option`, whatever format it names the second time.
 - Labels and the options' names are case-sensitive, and the words of a request may be separated by any run of spaces or tabs.

@@ -43,7 +43,7 @@ fn main() {
       options,
       port => Console.line("listening on {address.line_with_port(port)}"),
       connection => talk.handle_connection(edit connection),
-      talk.send_goodbye,
+      talk.end_connection,
     )
     if not has_listened { tasks.quit(1) }
   })

@@ -423,7 +423,7 @@ fn serve_one() -> u8 {
     listener.Options { ..talk.options, max_connections: 1 },
     _ => {},
     connection => talk.handle_connection(edit connection),
-    talk.send_goodbye,
+    talk.end_connection,
   )
   if has_listened { 0 } else { 1 }
 }
@@ -909,5 +909,47 @@ test "whatever a new client is refused for, it has eight seconds to finish sendi
 
     expect client.read(0s) == :closed
     expect client.received == error
+  })
+}
+
+test "a client that's told busy may pause, and is cut off after its eight seconds" with scenarios {
+  with_server_for_one(() => {
+    expect send("first", "shrink 1x1 v=fit:1x1\n") == "ok v=1x1\n"
+    client = SlowClient.connect()
+    wait(7900ms)
+    client.send(List.filled(200_000, u8(7)))
+    wait(1s)
+
+    // As on a real network, it takes one write to find out that the other end has closed.
+    client.send([7])
+    wait(10ms)
+    expect Net.write(client.socket, [7]) is :closed
+  })
+}
+
+test "a shutdown doesn't wait for a client that's told busy" with scenarios {
+  with_server_for_one(() => {
+    expect send("first", small_image) == small_reply
+    var client = SlowClient.connect()
+    client.send("shrink 4000x3000 a=fit:1x1\n")
+    wait(each(100ms, 2s))
+    since = checkpoint()
+    send_sigterm()
+    expect since.exit_codes() == [0] and checkpoint().at - since.at < 1000
+  })
+}
+
+test "a crowd that's told busy and stays doesn't keep a new client waiting" with scenarios {
+  with_server_for_one(() => {
+    expect send("first", small_image) == small_reply
+    var crowd = List.filled_by(100, _ => SlowClient.connect())
+    for edit client in crowd {
+      client.read_up_to(busy.size)
+      expect client.received == busy
+    }
+
+    close("first")
+    wait(100ms)
+    expect try_a_newcomer() == small_reply
   })
 }

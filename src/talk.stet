@@ -12,7 +12,7 @@ import ./ideal_reply {
   spells,
 }
 import ./protocol { Refusal, Request, Version }
-import ./wire { Wire }
+import ./wire { Wire, linger_without_a_place }
 
 // The largest request holds an 8 MB source row, 6.4 MB of totals, two copies of a finished row of
 // 0.8 MB, and 5 MB of unread replies.
@@ -32,12 +32,17 @@ pub fn handle_connection(edit connection: listener.Connection) {
   claim before answer_requests { answer_requests never called and Wire.finish never called }
   claim before Wire.linger { Wire.finish returned _ }
   claim Wire.new.calls.size == 1
-  claim never uses network except [answer_requests, Wire.finish, Wire.linger]
+  claim before send_goodbye { Wire.finish returned _ and send_goodbye never called }
+  claim if fails or Wire.linger called { send_goodbye never called }
+  claim never uses network except [answer_requests, Wire.finish, Wire.linger, send_goodbye]
 
   var wire = Wire()
   answer_requests(edit connection, edit wire) catch reason {
     if reason is not :aborted { wire.finish(connection.socket) }
-    fail reason
+    if reason is not :full { fail reason }
+
+    // A new client is waiting for this one's place, which it would hold through `end_connection`.
+    return tasks.limit_waits(1s, () => send_goodbye(connection.socket, reason))
   }
 
   wire.finish(connection.socket)
@@ -214,7 +219,15 @@ fn read_row(edit connection: listener.Connection, edit wire: Wire, edit row: Lis
 }
 
 // The listener calls this whenever a connection ends, unless handle_connection returned normally.
-pub fn send_goodbye(socket: net.Conn, reason: listener.EndReason) {
+pub fn end_connection(socket: net.Conn, reason: listener.EndReason) {
+  claim before send_goodbye(_, told) { told == reason and send_goodbye never called }
+  claim never uses network except [send_goodbye, linger_without_a_place]
+
+  send_goodbye(socket, reason)
+  if reason is :full { linger_without_a_place(socket) }
+}
+
+fn send_goodbye(socket: net.Conn, reason: listener.EndReason) {
   // A connection that was cut off may be partway through a row, so it's sent nothing more.
   claim if reason is :stopped(_) | :aborted { Net.write never called }
   claim before Net.write(_, bytes) { is_error_line(bytes) and Net.write never called }

@@ -4,8 +4,10 @@
 // and the listener is only asked to read if there's input, or if no replies are waiting. It's only
 // left to time a client's silence once the client has taken every reply.
 import net
+import runtime
 import tasks
 import server/listener { Connection, EndReason }
+import server/slots
 import ./outbox { Outbox }
 
 // This is the same minute that the listener allows a client.
@@ -14,10 +16,20 @@ const stall_timeout = 60s
 // This comes out of the 0.6 s that a shutdown keeps for last messages.
 const last_flush_timeout = 200ms
 
-// Nothing wakes us when a client takes a reply that the socket holds, so we look this often.
+// Nothing wakes us when a client takes a reply that the socket holds, so we look this often. A wait
+// that can't be canceled looks for a shutdown as often.
 const look_interval = 250ms
 
 const discard_size = 64 << 10
+
+// This is the same eight seconds that the listener allows a client after any other refusal.
+const turned_away_timeout = 8s
+
+// A core stops accepting anyone while it's turning about 64 clients away, so we stay below that.
+const turned_away: slots.Limit = slots.Limit { name: "turned_away", max_per_key: 48 }
+
+// These clients have no place, so they have to hold very little memory.
+const turned_away_discard_size = 16 << 10
 
 pub type Wire {
   pub readonly outbox: Outbox,
@@ -213,6 +225,26 @@ pub fn Wire.linger(edit self, edit connection: Connection) {
 
     _ = connection.read_some(discard_size) catch _ { return }
   }
+}
+
+// Throws away what a client with no place still sends, so that it gets as far as reading its error.
+// The listener only does that for half a second, and cancels `on_end` after little more than one.
+pub fn linger_without_a_place(socket: net.Conn) {
+  claim never uses network except [Net.shutdown, Net.read]
+
+  Net.shutdown(socket)
+  core = runtime.read(:core) else 0  // It's none if there's only one.
+  _ = slots.try_run(turned_away, "{core}", () => tasks.uncanceled(turned_away_timeout, () => {
+    var discarded = List<u8>()
+    while tasks.yield_now() and not listener.is_draining() {
+      discarded.clear()
+      read = tasks.limit_waits(look_interval, () => {
+        Net.read(socket, edit discarded, turned_away_discard_size)
+      })
+
+      if read is :closed | :malformed { return }
+    }
+  }))
 }
 
 // Waits until the socket has room for more replies or, if asked, has input.

@@ -402,6 +402,26 @@ def a_client_that_is_told_busy_finishes_sending_and_holds_no_place():
         assert read_to_end(second) == BUSY
 
 
+def a_crowd_that_is_told_busy_costs_neither_a_client_nor_a_shutdown(server):
+    def send_until_cut_off(_):
+        with connect() as connection, suppress(ConnectionError):
+            expect_reply(connection, BUSY)
+            all_are_told.wait(60)
+            while True:
+                connection.sendall(COLOR * 25_000)
+                time.sleep(0.1)
+
+    all_are_told = Barrier(101)
+    with connect() as first, ThreadPoolExecutor(100) as pool:
+        assert is_admitted(first)
+        crowd = pool.map(send_until_cut_off, range(100))
+        all_are_told.wait(60)
+        finish_the_largest_request(first)
+        server.terminate()
+        server.wait(4)
+        list(crowd)
+
+
 def own_addresses(count):
     return [f"127.0.0.{2 + n}" for n in range(count)]
 
@@ -601,6 +621,9 @@ with running_server(STET_CORES="1", STET_MEMORY="384M"):
 
 with running_server(STET_MEMORY="64M"):
     a_client_that_is_told_busy_finishes_sending_and_holds_no_place()
+
+with running_server(STET_MEMORY="48M") as server:
+    a_crowd_that_is_told_busy_costs_neither_a_client_nor_a_shutdown(server)
 
 a_server_needs_48_mb()
 memory_alone_decides_how_many_get_in()
