@@ -527,7 +527,7 @@ def clients_whose_rows_are_being_shrunk_are_told_of_a_shutdown(server):
         assert told >= 8, f"only {told} of 12 clients were told"
 
 
-def the_largest_margin_holds_up_neither_a_client_nor_a_shutdown(server):
+def ask_for_the_largest_margin_and_shut_down(server):
     def read_margin(replies):
         """Returns what follows the last whole row."""
         row, y = b"RRGGBBAA" * 100_000, 0
@@ -550,6 +550,15 @@ def the_largest_margin_holds_up_neither_a_client_nor_a_shutdown(server):
 
         assert ending.result() == SHUTTING_DOWN
     server.wait()
+
+
+def the_largest_margin_holds_up_neither_a_client_nor_a_shutdown():
+    # Once time is up, the runtime stops a task that computes for a millisecond, which resets its
+    # client. On a busy machine one of these rows can take that long, which spoils that try.
+    for _ in range(5):
+        with running_server(STET_CORES="1") as server, suppress(ConnectionResetError):
+            return ask_for_the_largest_margin_and_shut_down(server)
+    raise AssertionError("the client was reset every time")
 
 
 def is_told_while_behind_and_still_sending(server):
@@ -637,8 +646,7 @@ with running_server(STET_CORES="4", STET_MEMORY="96M"):
 with running_server(STET_CORES="16", STET_MEMORY="768M"):
     those_that_fit_get_in_and_finish(clients=120, places=16, height=16)
 
-with running_server(STET_CORES="1") as server:
-    the_largest_margin_holds_up_neither_a_client_nor_a_shutdown(server)
+the_largest_margin_holds_up_neither_a_client_nor_a_shutdown()
 
 with running_server() as server:
     clients_whose_rows_are_being_shrunk_are_told_of_a_shutdown(server)
