@@ -3,34 +3,17 @@
 
 Tests of behavior, races and failures are in src/main.tests.
 """
-import os
 import select
 import socket
-import subprocess
 import time
 from concurrent.futures import ThreadPoolExecutor
-from contextlib import ExitStack, contextmanager, suppress
-from itertools import product
+from contextlib import ExitStack, suppress
 from threading import Barrier
 
-PORT = int(os.environ["PORT"])
-COMMAND = [os.environ["PROGRAM"], "--listen", f"127.0.0.1:{PORT}"]
-
-
-@contextmanager
-def running_server(**settings):
-    with subprocess.Popen(COMMAND, stdout=subprocess.PIPE, env=os.environ | settings) as server:
-        try:
-            assert server.stdout.readline().startswith(b"listening on ")
-            yield server
-        finally:
-            server.terminate()
-
-    assert server.returncode == 0, server.returncode
-
-
-def connect(address="127.0.0.1"):
-    return socket.create_connection(("127.0.0.1", PORT), timeout=60, source_address=(address, 0))
+from common import (
+    COLOR, PORT, connect, expect_reply, finish_the_largest_request, is_admitted, read_to_end,
+    running_server, send_rows,
+)
 
 
 def connect_with_small_buffer():
@@ -43,19 +26,6 @@ def connect_with_small_buffer():
 
 def has_input(connection):
     return bool(select.select([connection], [], [], 0)[0])
-
-
-def expect_reply(connection, expected):
-    reply = b""
-    while len(reply) < len(expected) and (piece := connection.recv(len(expected) - len(reply))):
-        reply += piece
-    assert reply == expected, reply[-200:]
-
-
-def send_rows(connection, row, height):
-    batch = max(1, (1 << 20) // len(row))
-    for y in range(0, height, batch):
-        connection.sendall(row * min(batch, height - y))
 
 
 def shrink_solid(width, height, color, sizes, suffix=""):
@@ -134,9 +104,6 @@ def an_image_that_ends_in_the_middle_of_a_large_row():
         assert replies.read() == b"ok v=1x1\nerror truncated the image ended before its last row\n"
 
 
-COLOR = bytes([16, 32, 48, 255])
-
-
 def solid_rows(label, width, ys):
     return b"".join(f"row {label} {y} {4 * width}\n".encode() + COLOR * width for y in ys)
 
@@ -148,11 +115,6 @@ def solid_reply(width, height):
 def send_solid(connection, width, height, sizes, rows=None):
     connection.sendall(f"shrink {width}x{height} {sizes}\n".encode())
     send_rows(connection, COLOR * width, rows or height)
-
-
-def read_to_end(connection):
-    with connection.makefile("rb") as replies:
-        return replies.read()
 
 
 def a_client_sends_its_whole_image_before_it_reads():
@@ -297,24 +259,6 @@ def a_heavy_row_does_not_hold_up_another_client():
     assert any(longest_wait_beside_a_heavy_row() < 1 / 3 for _ in range(30))
 
 
-BUSY = b"error busy the server is full, so try again later\n"
-
-
-def is_admitted(connection, height=1):
-    connection.sendall(b"shrink 1000000x%d:rgba16 a=fill:100000x%d\n" % (height, height))
-    with connection.makefile("rb") as replies:
-        line = replies.readline()
-        if line == b"ok a=100000x%d\n" % height:
-            return True
-        assert line + replies.read() == BUSY, line
-        return False
-
-
-def finish_the_largest_request(connection):
-    connection.sendall(b"RRGGBBAA" * 1_000_000)
-    expect_reply(connection, b"row a 0 800000\n" + b"RRGGBBAA" * 100_000 + b"done\n")
-
-
 def a_full_server_says_busy_and_serves_those_it_let_in():
     with ExitStack() as stack, ThreadPoolExecutor(8) as pool:
         clients = (stack.enter_context(connect()) for _ in range(12))
@@ -384,105 +328,6 @@ def a_full_server_holds_the_largest_pads_with_full_outboxes():
     with ExitStack() as stack, ThreadPoolExecutor(16) as pool:
         clients = [stack.enter_context(connect_with_small_buffer()) for _ in range(8)]
         list(pool.map(send_and_read_late, clients))
-
-
-def a_client_that_is_told_busy_finishes_sending_and_holds_no_place():
-    with connect() as first, connect() as second:
-        assert is_admitted(first)
-        second.sendall(b"shrink 4000x300 a=fit:200x200\n")
-        for tenth in range(50):
-            second.sendall(COLOR * 4000 * 6)
-            time.sleep(0.1)
-            if tenth == 20:
-                first.close()
-            if tenth == 30:
-                with connect() as third:
-                    assert is_admitted(third)
-
-        assert read_to_end(second) == BUSY
-
-
-def a_crowd_that_is_told_busy_costs_neither_a_client_nor_a_shutdown(server):
-    def send_until_cut_off(_):
-        with connect() as connection, suppress(ConnectionError):
-            expect_reply(connection, BUSY)
-            all_are_told.wait(60)
-            while True:
-                connection.sendall(COLOR * 25_000)
-                time.sleep(0.1)
-
-    all_are_told = Barrier(101)
-    with connect() as first, ThreadPoolExecutor(100) as pool:
-        assert is_admitted(first)
-        crowd = pool.map(send_until_cut_off, range(100))
-        all_are_told.wait(60)
-        finish_the_largest_request(first)
-        server.terminate()
-        server.wait(4)
-        list(crowd)
-
-
-def own_addresses(count):
-    return [f"127.0.0.{2 + n}" for n in range(count)]
-
-
-def admit(stack, addresses, height=1):
-    """Connects from each address in turn, and returns those that got in. The rest close."""
-    admitted = []
-    for address in addresses:
-        client = stack.enter_context(connect(address))
-        if is_admitted(client, height):
-            admitted.append(client)
-        else:
-            client.close()
-    return admitted
-
-
-def those_that_fit_get_in_and_finish(clients, places, height):
-    def send_and_read_late(connection):
-        sending = pool.submit(send_rows, connection, row, height)
-        time.sleep(4)
-        with connection.makefile("rb") as replies:
-            assert replies.read(len(owed)) == owed
-        sending.result()
-
-    row = b"RRGGBBAA" * 1_000_000
-    owed = b"".join(b"row a %d 800000\n" % y + row[:800_000] for y in range(height)) + b"done\n"
-    with ExitStack() as stack, ThreadPoolExecutor(2 * places) as pool:
-        admitted = admit(stack, own_addresses(clients), height)
-        assert len(admitted) == places, f"{len(admitted)} got in where {places} fit"
-        list(pool.map(send_and_read_late, admitted))
-
-
-def refuses_to_start(**settings):
-    ending = subprocess.run(COMMAND, env=os.environ | settings, capture_output=True, timeout=10)
-    return ending.returncode == 1 and ending.stdout == b"" and b"48 MB" in ending.stderr
-
-
-def count_places(addresses, **settings):
-    with running_server(**settings), ExitStack() as stack:
-        return len(admit(stack, addresses))
-
-
-def memory_alone_decides_how_many_get_in():
-    origins = [["127.0.0.1"] * 120, own_addresses(3) * 40, own_addresses(120)]
-    sizes = [megabytes << 20 for megabytes in [32, 48, 95, 96, 250, 768, 2000]] + [(48 << 20) - 1]
-    for size, cores in product(sizes, [1, 3, 4, 16]):
-        settings = {"STET_MEMORY": str(size), "STET_CORES": str(cores)}
-        places = size // 2 // (24 << 20)
-        if places == 0:
-            assert refuses_to_start(**settings), settings
-        else:
-            counts = [count_places(addresses, **settings) for addresses in origins]
-            assert counts == [places] * 3, (settings, counts)
-
-
-def a_server_needs_48_mb():
-    for memory in ["16M", "24M", "47M"]:
-        assert refuses_to_start(STET_MEMORY=memory), memory
-
-    with running_server(STET_MEMORY="48M"):
-        those_that_fit_get_in_and_finish(clients=40, places=1, height=16)
 
 
 SHUTTING_DOWN = b"error shutting_down the server is stopping, so try again later\n"
@@ -627,24 +472,6 @@ with running_server(STET_CORES="1", STET_MEMORY="384M"):
 
 with running_server(STET_CORES="1", STET_MEMORY="384M"):
     a_full_server_holds_the_largest_pads_with_full_outboxes()
-
-with running_server(STET_MEMORY="64M"):
-    a_client_that_is_told_busy_finishes_sending_and_holds_no_place()
-
-with running_server(STET_MEMORY="48M") as server:
-    a_crowd_that_is_told_busy_costs_neither_a_client_nor_a_shutdown(server)
-
-a_server_needs_48_mb()
-memory_alone_decides_how_many_get_in()
-
-with running_server(STET_CORES="4", STET_MEMORY="192M"):
-    those_that_fit_get_in_and_finish(clients=40, places=4, height=16)
-
-with running_server(STET_CORES="4", STET_MEMORY="96M"):
-    those_that_fit_get_in_and_finish(clients=40, places=2, height=5)
-
-with running_server(STET_CORES="16", STET_MEMORY="768M"):
-    those_that_fit_get_in_and_finish(clients=120, places=16, height=16)
 
 the_largest_margin_holds_up_neither_a_client_nor_a_shutdown()
 
