@@ -1,4 +1,5 @@
 // These tests run the real main on a simulated network and clock.
+import fake_net
 import net
 import tasks
 import server/scenarios { checkpoint, close, send_sigterm, wait, write_bytes }
@@ -414,13 +415,13 @@ test "a shutdown resets a client rather than put an error inside its row" with s
   })
 }
 
-fn with_server_for_one(scenario: fn()) { scenarios.run(serve_one, scenario) }
+fn with_server_for_one(scenario: fn()) { scenarios.run(() => serve(places: 1), scenario) }
 
-fn serve_one() -> u8 {
+fn serve(places: Int) -> u8 {
   has_listened = listener.serve(
     "127.0.0.1",
     8090,
-    listener.Options { ..talk.options, max_connections: 1 },
+    listener.Options { ..talk.options, max_connections: places },
     _ => {},
     connection => talk.handle_connection(edit connection),
     talk.end_connection,
@@ -429,6 +430,23 @@ fn serve_one() -> u8 {
 }
 
 const busy = "error busy the server is full, so try again later\n"
+
+test "a public address gets as many places as a private one" with scenarios {
+  address = fake_net.nth_address(each(1, 2))
+  scenarios.run(
+    () => serve(places: 16),
+    () => {
+      fake_net.at(address)
+      var clients = List.filled_by(17, _ => SlowClient.connect())
+      for at, edit client in clients {
+        client.send(small_image)
+        client.owed = concat([if at < 16 { small_reply } else { busy }])
+        client.read_up_to(client.owed.size)
+        expect client.received == client.owed
+      }
+    },
+  )
+}
 
 test "a slow scanner keeps its place in a full server while it gets rows" with scenarios {
   with_server_for_one(() => {
@@ -759,7 +777,7 @@ fn Progress.note(edit self, size: Size) { @size = size }
 
 fn with_server_for_one_slow_reader(scenario: fn()) {
   scenarios.run(() => {
-    with Net = SmallBuffer {} { serve_one() }
+    with Net = SmallBuffer {} { serve(places: 1) }
   }, scenario)
 }
 
