@@ -114,6 +114,8 @@ pub fn Wire.read_some(edit self, edit connection: Connection, max_size: Size) ->
     now.buffered_size() > 0 or Wire.flush_until_input returned _
   }
 
+  claim before Wire.fill_while_delivering { last Wire.flush_until_input returned false }
+
   if connection.buffered_size() == 0 and not @flush_until_input(connection.socket) {
     _ = @fill_while_delivering(edit connection)
   }
@@ -146,6 +148,7 @@ fn Wire.flush_until_input(edit self, socket: net.Conn) -> Bool {
 // socket was given. A reply counts as taken when the client's machine has received it.
 fn Wire.fill_while_delivering(edit self, edit connection: Connection) -> Bool {
   claim @outbox == old @outbox and connection.consumed == old connection.consumed
+  claim if succeeds and not result { last Net.unacked_bytes returned 0 }
   claim never uses network except [Connection.fill_buffer, Net.bytes_written, Net.unacked_bytes]
 
   var last_progress = Clock.monotonic()
