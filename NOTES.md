@@ -1,8 +1,5 @@
 # Notes
 
-## Open questions about the spec
-- Should a client that's dropped to make room get eight seconds to finish sending? It's told `busy` too, but its place isn't free until its connection is closed. For now it's cut off at once, so that the new client doesn't wait.
-
 ## Rules that must always hold
 1. Each version has exactly the dimensions that I was promised at the start: every row once, in order, at its full width, under its own label.
 2. A `fit` stays within my box and shows the whole image. A `fill` fills my box if the image is large enough, and shows the middle. Neither is stretched by more than rounding to whole pixels.
@@ -34,7 +31,8 @@
 - A shutdown takes four seconds at most, even if that resets some clients.
 - New clients wait in line when the cores are overloaded.
 - A client that sends very little keeps its place in a full server, if it gets a row, takes some of one or finishes an image every minute. Callers are trusted, and slow scanners matter.
-- A full server makes room for a new client by dropping one that hasn't sent a whole request line in its first five seconds, or one that has taken over a minute to send 16 KB of an image and has neither been sent a row nor taken any of one in that time. One that had rows earlier may get a minute more.
+- A full server makes room for a new client by dropping one that hasn't sent a whole request line in its first five seconds, or one that has taken over a minute to send 16 KB of an image and has neither been sent a row nor taken any of one in that time. One that had rows earlier may get a minute more. On several cores it doesn't always make room, since a core can only drop its own clients. A newcomer may need many tries, and may get `busy` until a silent client's minute is up.
+- A client that's dropped to make room is told `busy` and cut off at once, so that the new client doesn't wait.
 - A client that stops sending partway through a request's line is closed with no `error`.
 - After a refusal, what a client still sends is thrown away. If it has been sent any rows, that goes on until it closes, or neither sends nor takes anything for a minute. Otherwise it has eight seconds, which a pause of two seconds ends unless it was told `busy`. A shutdown doesn't wait for those.
 - Of a request's faulty words, the leftmost decides the refusal. `too_many_sizes` comes after the image's word and before the versions'. `too_wide` is a fault of the whole request, so it comes last, even after a `bad_format` or a `bad_option`.
