@@ -971,3 +971,67 @@ test "a crowd that's told busy and stays doesn't keep a new client waiting" with
     expect try_a_newcomer() == small_reply
   })
 }
+
+test "a request may have tabs, runs of blanks and leading zeros" with scenarios {
+  with_server(() => {
+    expect send("a", concat(["shrink\t02x1:gray8 \ta=fit:1x1\r\n", [10, 21]]))
+      == reply_of("ok a=1x1", [[16]])
+  })
+}
+
+test "an area whose alpha rounds to 0 still takes its color from its visible pixel" with scenarios {
+  line = "shrink 3x1 a=fit:1x1 b=fit:1x1,as=rgba16\n"
+  with_server(() => {
+    expect send("a", concat([line, [9, 8, 7, 1, 0, 255, 0, 0, 0, 255, 0, 0]]))
+      == reply_of("ok a=1x1 b=1x1", [[9, 8, 7, 0], [9, 9, 8, 8, 7, 7, 0, 86]])
+  })
+}
+
+test "the sizes are counted after the image's word is checked, and before their own are"
+    with scenarios {
+  sizes = " a=zoom:1x1".repeat(33)
+  with_server(() => {
+    expect send("a", "shrink 4x4{sizes}\n") == "error too_many_sizes ask for at most 32 sizes\n"
+    expect send("b", "shrink 0x4{sizes}\n")
+      == "error bad_dimensions dimensions are WxH, each from 1 to 1000000\n"
+    expect send("c", "shrink 4x4:cmyk8{sizes}\n")
+      == "error bad_format a format is gray8, gray16, rgb8, rgb16, rgba8 or rgba16\n"
+  })
+}
+
+const gray_dot = "shrink 1x1:gray8 a=fit:1x1\n\u{7}"
+const gray_dot_reply = "ok a=1x1\nrow a 0 1\n\u{7}done\n"
+
+test "an empty line between images is refused" with scenarios {
+  with_server(() => {
+    var client = SlowClient.connect()
+    client.send(concat([gray_dot, "\n", gray_dot]))
+    expect client.read(0s) == :closed
+    expect client.received
+      == concat([gray_dot_reply, "error bad_request expected shrink WxH LABEL=MODE:WxH ...\n"])
+  })
+}
+
+test "a client that sends nothing loses its place in a full server after five seconds"
+    with scenarios {
+  with_server_for_one(() => {
+    var silent = SlowClient.connect()
+    wait(2s)
+    expect send("second", gray_dot) == busy
+    wait(4s)
+    expect send("third", gray_dot) == gray_dot_reply
+    expect silent.read(0s) == :closed
+    expect silent.received == busy
+  })
+}
+
+test "a pause ends the time that a new client has after a bad request" with scenarios {
+  with_server(() => {
+    client = SlowClient.connect()
+    client.send("shrink 4x4 a=zoom:1x1\n")
+    wait(3s)
+    client.send([7])
+    wait(200ms)
+    expect Net.write(client.socket, [7]) is :closed
+  })
+}

@@ -50,6 +50,22 @@ def a_crowd_that_is_told_busy_costs_neither_a_client_nor_a_shutdown(server):
         list(crowd)
 
 
+def a_silent_client_loses_its_place_after_five_seconds():
+    image = b"shrink 1x1:gray8 a=fit:1x1\n\x07"
+    with connect() as silent:
+        time.sleep(2)
+        with connect() as second:
+            second.sendall(image)
+            assert read_to_end(second) == BUSY
+
+        time.sleep(4)
+        with connect() as third:
+            third.sendall(image)
+            expect_reply(third, b"ok a=1x1\nrow a 0 1\n\x07done\n")
+
+        assert read_to_end(silent) == BUSY
+
+
 def own_addresses(count):
     return [f"127.0.0.{2 + n}" for n in range(count)]
 
@@ -116,6 +132,9 @@ def a_server_needs_48_mb():
 
 with running_server(STET_MEMORY="64M"):
     a_client_that_is_told_busy_finishes_sending_and_holds_no_place()
+
+with running_server(STET_MEMORY="64M"):
+    a_silent_client_loses_its_place_after_five_seconds()
 
 with running_server(STET_MEMORY="48M") as server:
     a_crowd_that_is_told_busy_costs_neither_a_client_nor_a_shutdown(server)

@@ -5,14 +5,15 @@ Tests of behavior, races and failures are in src/main.tests.
 """
 import select
 import socket
+import subprocess
 import time
 from concurrent.futures import ThreadPoolExecutor
 from contextlib import ExitStack, suppress
 from threading import Barrier
 
 from common import (
-    COLOR, PORT, connect, expect_reply, finish_the_largest_request, is_admitted, read_to_end,
-    running_server, send_rows,
+    COLOR, COMMAND, PORT, connect, expect_reply, finish_the_largest_request, is_admitted,
+    read_to_end, running_server, send_rows,
 )
 
 
@@ -436,6 +437,34 @@ def a_client_that_is_a_little_behind_is_told_of_a_shutdown():
                 return
     raise AssertionError("a client that was a little behind lost its rows")
 
+
+def a_pause_ends_the_time_that_a_new_client_has_after_a_bad_request():
+    with connect() as connection:
+        connection.sendall(b"shrink 4x4 a=zoom:1x1\n")
+        time.sleep(3)
+        connection.sendall(b"x")  # It takes one send to find out that the server has closed.
+        time.sleep(0.2)
+        with suppress(BrokenPipeError, ConnectionResetError):
+            connection.sendall(b"x")
+            raise AssertionError("the server was still reading")
+
+
+def a_server_that_cannot_listen_says_why():
+    def expect_failure(command, code, reason):
+        ending = subprocess.run(command, capture_output=True, timeout=10)
+        assert (ending.returncode, ending.stdout) == (code, b"") and reason in ending.stderr, ending
+
+    program = COMMAND[0]
+    expect_failure([program], 2, b"--listen is needed")
+    expect_failure([program, "--listen", "nonsense"], 2, b"--listen has to be HOST:PORT")
+    with socket.create_server(("127.0.0.1", PORT)):
+        expect_failure(COMMAND, 1, b"already in use")
+
+
+a_server_that_cannot_listen_says_why()
+
+with running_server():
+    a_pause_ends_the_time_that_a_new_client_has_after_a_bad_request()
 
 with running_server():
     a_scan_far_larger_than_a_connection_may_hold()
