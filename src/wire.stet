@@ -8,10 +8,11 @@ import runtime
 import tasks
 import server/listener { Connection, EndReason }
 import server/slots
+import ./delivery { Delivery, wait_for_client }
 import ./outbox { Outbox }
 
-// This is the same minute that the listener allows a client.
-const stall_timeout = 60s
+// A client that's sent a row, or takes some of one, is spared by a full server for this long.
+const spared_for = 60s
 
 // This comes out of the 0.6 s that a shutdown keeps for last messages.
 const last_flush_timeout = 200ms
@@ -33,11 +34,11 @@ const turned_away_discard_size = 16 << 10
 
 pub type Wire {
   pub readonly outbox: Outbox,
-  taken: Int = 0,                   // the bytes that the client's machine had, at the last look
+  delivery: Delivery,
   last_row: MonotonicTime? = none,  // when a row was last sent, or a reply taken after one
 }
 
-pub fn Wire.new() -> Wire { Wire { outbox: Outbox() } }
+pub fn Wire.new() -> Wire { Wire { outbox: Outbox(), delivery: Delivery() } }
 
 pub fn Wire.send(edit self, connection: Connection, reply: [u8]) {
   // The reply goes in whole or not at all, after those before it.
@@ -145,28 +146,23 @@ fn Wire.flush_until_input(edit self, socket: net.Conn) -> Bool {
 }
 
 // Returns true if it has buffered more input, or false once the client has taken all that the
-// socket was given. A reply counts as taken when the client's machine has received it.
+// socket was given.
 fn Wire.fill_while_delivering(edit self, edit connection: Connection) -> Bool {
   claim @outbox == old @outbox and connection.consumed == old connection.consumed
   claim if succeeds and not result { last Net.unacked_bytes returned 0 }
-  claim never uses network except [Connection.fill_buffer, Net.bytes_written, Net.unacked_bytes]
+  claim never uses network except [Connection.fill_buffer, Delivery.look]
 
-  var last_progress = Clock.monotonic()
-  is_getting_rows = @last_row is some(at) and last_progress - at < stall_timeout
+  @delivery.restart_minute()
+  is_getting_rows = @last_row is some(at) and Clock.monotonic() - at < spared_for
   connection.evict_when_full = if is_getting_rows { :never } else { :unused }
   loop {
-    unacked = Net.unacked_bytes(connection.socket)
-    taken = Net.bytes_written(connection.socket) - unacked
-    if taken > replace(edit @taken, taken) {
-      last_progress = Clock.monotonic()
-      if @last_row is not none {
-        @last_row = last_progress
-        connection.evict_when_full = :never
-      }
+    if @delivery.look(connection.socket) and @last_row is not none {
+      @last_row = Clock.monotonic()
+      connection.evict_when_full = :never
     }
 
-    if unacked == 0 { return false }
-    if Clock.monotonic() - last_progress >= stall_timeout { fail EndReason.idle }
+    if @delivery.untaken == 0 { return false }
+    if @delivery.has_stalled() { fail EndReason.idle }
     tasks.limit_waits(look_interval, () => connection.fill_buffer()) catch :idle { continue }
     return true
   }
@@ -248,23 +244,4 @@ pub fn linger_without_a_place(socket: net.Conn) {
       if read is :closed | :malformed { return }
     }
   }))
-}
-
-// Waits until the socket has room for more replies or, if asked, has input.
-fn wait_for_client(socket: net.Conn, or_input: Bool) {
-  claim never uses network except [Net.wait_for_any, Net.unacked_bytes]
-
-  inputs: List<net.ConnId> = if or_input { [socket.id()] } else { [] }
-  var unacked = Net.unacked_bytes(socket), last_progress = Clock.monotonic()
-  while tasks.limit_waits(1s, () => Net.wait_for_any(inputs, [socket.id()])) is not :ready(_) {
-    if tasks.is_canceled() { fail EndReason.draining }
-
-    // A socket only reports room once much of its buffer is free, so look for smaller steps too.
-    if Net.unacked_bytes(socket) < unacked {
-      unacked = Net.unacked_bytes(socket)
-      last_progress = Clock.monotonic()
-    }
-
-    if Clock.monotonic() - last_progress >= stall_timeout { fail EndReason.aborted }
-  }
 }
