@@ -10,9 +10,7 @@ import server/listener { Connection, EndReason }
 import server/slots
 import ./delivery { Delivery, wait_for_client }
 import ./outbox { Outbox }
-
-// A client that's sent a row, or takes some of one, is spared by a full server for this long.
-const spared_for = 60s
+import ./places { Hold }
 
 // This comes out of the 0.6 s that a shutdown keeps for last messages.
 const last_flush_timeout = 200ms
@@ -35,10 +33,13 @@ const turned_away_discard_size = 16 << 10
 pub type Wire {
   pub readonly outbox: Outbox,
   delivery: Delivery,
-  last_row: MonotonicTime? = none,  // when a row was last sent, or a reply taken after one
+  hold: Hold,
+  has_sent_a_row: Bool = false,
 }
 
-pub fn Wire.new() -> Wire { Wire { outbox: Outbox(), delivery: Delivery() } }
+pub fn Wire.new() -> Wire {
+  Wire { outbox: Outbox(), delivery: Delivery(), hold: Hold() }
+}
 
 pub fn Wire.send(edit self, connection: Connection, reply: [u8]) {
   // The reply goes in whole or not at all, after those before it.
@@ -58,11 +59,11 @@ pub fn Wire.send(edit self, connection: Connection, reply: [u8]) {
   if is_worth_a_write or connection.buffered_size() == 0 { @outbox.flush(connection.socket) }
 }
 
-// A full listener spares a slow client that it has just written to, but it doesn't see our writes.
 pub fn Wire.note_row_sent(edit self) {
   claim @outbox.added == old @outbox.added
 
-  @last_row = Clock.monotonic()
+  @has_sent_a_row = true
+  @hold.renew()
 }
 
 pub fn Wire.read_line(edit self, edit connection: Connection, max_size: Size) -> List<u8> {
@@ -75,7 +76,7 @@ pub fn Wire.read_line(edit self, edit connection: Connection, max_size: Size) ->
   claim never uses network except [
     Connection.fill_buffer,
     Connection.read_line,
-    Wire.fill_while_delivering,
+    Wire.fill_and_guard_place,
     Wire.flush_until_input,
   ]
 
@@ -84,7 +85,7 @@ pub fn Wire.read_line(edit self, edit connection: Connection, max_size: Size) ->
   }
 
   connection.mark_idle()  // A shutdown doesn't wait for a connection that is between requests.
-  while needs_more_for_line(connection, max_size) and @fill_while_delivering(edit connection) {}
+  while needs_more_for_line(connection, max_size) and @fill_and_guard_place(edit connection) {}
   connection.read_line(max_size)
 }
 
@@ -102,11 +103,11 @@ pub fn Wire.read_some(edit self, edit connection: Connection, max_size: Size) ->
 
   claim fails
     == (Wire.flush_until_input failed
-      or Wire.fill_while_delivering failed
+      or Wire.fill_and_guard_place failed
       or Connection.read_some failed)
   claim never uses network except [
     Connection.read_some,
-    Wire.fill_while_delivering,
+    Wire.fill_and_guard_place,
     Wire.flush_until_input,
   ]
 
@@ -115,10 +116,10 @@ pub fn Wire.read_some(edit self, edit connection: Connection, max_size: Size) ->
     now.buffered_size() > 0 or Wire.flush_until_input returned _
   }
 
-  claim before Wire.fill_while_delivering { last Wire.flush_until_input returned false }
+  claim before Wire.fill_and_guard_place { last Wire.flush_until_input returned false }
 
   if connection.buffered_size() == 0 and not @flush_until_input(connection.socket) {
-    _ = @fill_while_delivering(edit connection)
+    _ = @fill_and_guard_place(edit connection)
   }
 
   connection.read_some(max_size)
@@ -145,20 +146,23 @@ fn Wire.flush_until_input(edit self, socket: net.Conn) -> Bool {
   }
 }
 
-// Returns true if it has buffered more input, or false once the client has taken all that the
-// socket was given.
-fn Wire.fill_while_delivering(edit self, edit connection: Connection) -> Bool {
+// Waits for input while the client takes what its socket holds. Returns true if it has buffered
+// more, or false once the client has taken everything.
+//
+// A client can only be dropped to make room while the listener waits for its input. So this also
+// tells the listener whether to spare it, in this wait and in the read that follows.
+fn Wire.fill_and_guard_place(edit self, edit connection: Connection) -> Bool {
   claim @outbox == old @outbox and connection.consumed == old connection.consumed
   claim if succeeds and not result { last Net.unacked_bytes returned 0 }
   claim never uses network except [Connection.fill_buffer, Delivery.look]
 
   @delivery.restart_minute()
-  is_getting_rows = @last_row is some(at) and Clock.monotonic() - at < spared_for
-  connection.evict_when_full = if is_getting_rows { :never } else { :unused }
+  connection.evict_when_full = @hold.eviction_policy()
   loop {
-    if @delivery.look(connection.socket) and @last_row is not none {
-      @last_row = Clock.monotonic()
-      connection.evict_when_full = :never
+    // Taking the `ok` line alone doesn't earn a client its place.
+    if @delivery.look(connection.socket) and @has_sent_a_row {
+      @hold.renew()
+      connection.evict_when_full = @hold.eviction_policy()
     }
 
     if @delivery.untaken == 0 { return false }
@@ -212,14 +216,14 @@ fn Wire.flush_all(edit self, socket: net.Conn) {
 // Closing while a client is still sending would reset it, and lose the rows that it has yet to
 // read. The listener only reads on for a few seconds, which isn't enough for a slow scan.
 pub fn Wire.linger(edit self, edit connection: Connection) {
-  claim never uses network except [Net.shutdown, Wire.fill_while_delivering, Connection.read_some]
+  claim never uses network except [Net.shutdown, Wire.fill_and_guard_place, Connection.read_some]
 
-  if @last_row is none { return }
+  if not @has_sent_a_row { return }
   Net.shutdown(connection.socket)
   loop {
     connection.mark_idle()
     if connection.buffered_size() == 0 {
-      _ = @fill_while_delivering(edit connection) catch _ { return }
+      _ = @fill_and_guard_place(edit connection) catch _ { return }
     }
 
     _ = connection.read_some(discard_size) catch _ { return }
