@@ -11,14 +11,12 @@ import runtime
 import tasks
 import server/config
 import server/listener
+import ./places { min_memory }
 import ./talk
 
 data Options is cli.Cli {
   listen: net.Address,  // where clients connect
 }
-
-// Connections get half of the memory, and the listener lets one in even if it doesn't fit.
-const min_memory = 2 * talk.options.memory_per_connection
 
 // The exit code is 2 for a bad option, and 1 for any other failure.
 fn main() {
@@ -29,22 +27,21 @@ fn main() {
     tasks.quit(1)
   }
 
-  // Unless it's given a number, the listener lets in extra clients on each core and from new
-  // addresses.
-  places = talk.options.effective_max_connections()
-  options = listener.Options { ..talk.options, max_connections: places }
+  // Connections share nothing, so every core can serve its own.
+  place_count = places.count_that_fit()
+  core_count = config.core_count(address.port, at_most: places.max_cores(place_count))
+  cores.each(core_count, _ => serve(address, place_count))
+}
 
-  // Connections share nothing, so every core can serve its own. A core can only drop its own
-  // clients to make room, so there are no more cores than places.
-  cores.each(config.core_count(address.port, at_most: min(cores.count(), places)), _ => {
-    has_listened = listener.serve(
-      address.host,
-      address.port,
-      options,
-      port => Console.line("listening on {address.line_with_port(port)}"),
-      connection => talk.handle_connection(edit connection),
-      talk.end_connection,
-    )
-    if not has_listened { tasks.quit(1) }
-  })
+// Serves clients on one core, until a shutdown. The places are shared among all of the cores.
+fn serve(address: net.Address, place_count: Int) {
+  has_listened = listener.serve(
+    address.host,
+    address.port,
+    places.listener_options(place_count),
+    port => Console.line("listening on {address.line_with_port(port)}"),
+    connection => talk.handle_connection(edit connection),
+    talk.end_connection,
+  )
+  if not has_listened { tasks.quit(1) }
 }

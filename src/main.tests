@@ -5,9 +5,9 @@ import tasks
 import server/scenarios { checkpoint, close, send_sigterm, wait, write_bytes }
 import ./model { Job, Turn }
 
-fn with_server(scenario: fn()) {
-  scenarios.run(main, settings: ["--listen", "127.0.0.1:8090"], scenario)
-}
+const arguments: [Str] = ["--listen", "127.0.0.1:8090"]
+
+fn with_server(scenario: fn()) { scenarios.run(main, settings: arguments, scenario) }
 
 // Sends bytes on the named connection, which stays open, and returns what arrives within a second.
 fn send(connection: Str, bytes: [u8]) -> List<u8> { write_bytes(connection, bytes, 1s).bytes() }
@@ -415,37 +415,29 @@ test "a shutdown resets a client rather than put an error inside its row" with s
   })
 }
 
-fn with_server_for_one(scenario: fn()) { scenarios.run(() => serve(places: 1), scenario) }
+fn with_server_for_one(scenario: fn()) {
+  scenarios.run(() => serve_with(places: 1), settings: arguments, scenario)
+}
 
-fn serve(places: Int) -> u8 {
-  has_listened = listener.serve(
-    "127.0.0.1",
-    8090,
-    listener.Options { ..talk.options, max_connections: places },
-    _ => {},
-    connection => talk.handle_connection(edit connection),
-    talk.end_connection,
-  )
-  if has_listened { 0 } else { 1 }
+fn serve_with(places: Int) -> u8 {
+  serve(cli.read<Options>("thumbnails").listen, places)
+  0
 }
 
 const busy = "error busy the server is full, so try again later\n"
 
 test "a public address gets as many places as a private one" with scenarios {
   address = fake_net.nth_address(each(1, 2))
-  scenarios.run(
-    () => serve(places: 16),
-    () => {
-      fake_net.at(address)
-      var clients = List.filled_by(17, _ => SlowClient.connect())
-      for at, edit client in clients {
-        client.send(small_image)
-        client.owed = concat([if at < 16 { small_reply } else { busy }])
-        client.read_up_to(client.owed.size)
-        expect client.received == client.owed
-      }
-    },
-  )
+  scenarios.run(() => serve_with(places: 16), settings: arguments, () => {
+    fake_net.at(address)
+    var clients = List.filled_by(17, _ => SlowClient.connect())
+    for at, edit client in clients {
+      client.send(small_image)
+      client.owed = concat([if at < 16 { small_reply } else { busy }])
+      client.read_up_to(client.owed.size)
+      expect client.received == client.owed
+    }
+  })
 }
 
 test "a slow scanner keeps its place in a full server while it gets rows" with scenarios {
@@ -777,8 +769,8 @@ fn Progress.note(edit self, size: Size) { @size = size }
 
 fn with_server_for_one_slow_reader(scenario: fn()) {
   scenarios.run(() => {
-    with Net = SmallBuffer {} { serve(places: 1) }
-  }, scenario)
+    with Net = SmallBuffer {} { serve_with(places: 1) }
+  }, settings: arguments, scenario)
 }
 
 fn SlowClient.sip(edit self, size: Int) {

@@ -14,18 +14,6 @@ import ./ideal_reply {
 import ./protocol { Refusal, Request, Version }
 import ./wire { Wire, linger_without_a_place }
 
-// The largest request holds an 8 MB source row, 6.4 MB of totals, two copies of a finished row of
-// 0.8 MB, and 5 MB of unread replies.
-const max_request_memory = 24 << 20
-
-pub const options: listener.Options = listener.Options {
-  shutdown_timeout: 4s,
-  limits: tasks.Limits { cpu: :per_slice(10s), memory: 2 * max_request_memory },
-  memory_per_connection: max_request_memory,
-  files_per_connection: 0,
-  behind_proxy: true,  // Otherwise a public address would get fewer places than a private one.
-}
-
 pub fn handle_connection(edit connection: listener.Connection) {
   // Unless the connection is cut off, every reply has been written when the listener takes over.
   claim fails :aborted or Wire.finish returned _
