@@ -11,8 +11,8 @@ import runtime
 import tasks
 import server/config
 import server/listener
+import ./ending
 import ./places { min_memory }
-import ./talk
 
 data Options is cli.Cli {
   listen: net.Address,  // where clients connect
@@ -40,8 +40,8 @@ fn serve(address: net.Address, place_count: Int) {
     address.port,
     places.listener_options(place_count),
     port => Console.line("listening on {address.line_with_port(port)}"),
-    connection => talk.handle_connection(edit connection),
-    talk.end_connection,
+    connection => ending.handle_connection(edit connection),
+    ending.end_connection,
   )
   if not has_listened { tasks.quit(1) }
 }

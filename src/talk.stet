@@ -1,7 +1,6 @@
-// Handles one connection: it reads each request, and sends the replies.
+// Reads each request on a connection, and sends its replies.
 part proofs/talk
 
-import net
 import tasks
 import server/listener
 import ./canvas { Canvas }
@@ -12,33 +11,10 @@ import ./ideal_reply {
   spells,
 }
 import ./protocol { Refusal, Request, Version }
-import ./wire { Wire, linger_without_a_place }
-
-pub fn handle_connection(edit connection: listener.Connection) {
-  // Unless the connection is cut off, every reply has been written when the listener takes over.
-  claim fails :aborted or Wire.finish returned _
-  claim before answer_requests { answer_requests never called and Wire.finish never called }
-  claim before Wire.linger { Wire.finish returned _ }
-  claim Wire.new.calls.size == 1
-  claim before send_goodbye { Wire.finish returned _ and send_goodbye never called }
-  claim if fails or Wire.linger called { send_goodbye never called }
-  claim never uses network except [answer_requests, Wire.finish, Wire.linger, send_goodbye]
-
-  var wire = Wire()
-  answer_requests(edit connection, edit wire) catch reason {
-    if reason is not :aborted { wire.finish(connection.socket) }
-    if reason is not :full { fail reason }
-
-    // A new client is waiting for this one's place, which it would hold through `end_connection`.
-    return tasks.limit_waits(1s, () => send_goodbye(connection.socket, reason))
-  }
-
-  wire.finish(connection.socket)
-  wire.linger(edit connection)
-}
+import ./wire { Wire }
 
 // This only returns after a refusal.
-fn answer_requests(edit connection: listener.Connection, edit wire: Wire) {
+pub fn answer_requests(edit connection: listener.Connection, edit wire: Wire) {
   // An image is shrunk as the line before it asks, and each line gets one answer.
   claim before shrink_image(_, _, request) {
     last protocol.parse_request returned parsed
@@ -204,30 +180,4 @@ fn read_row(edit connection: listener.Connection, edit wire: Wire, edit row: Lis
 
     row.extend(piece)
   }
-}
-
-// The listener calls this whenever a connection ends, unless handle_connection returned normally.
-pub fn end_connection(socket: net.Conn, reason: listener.EndReason) {
-  claim before send_goodbye(_, told) { told == reason and send_goodbye never called }
-  claim never uses network except [send_goodbye, linger_without_a_place]
-
-  send_goodbye(socket, reason)
-  if reason is :full { linger_without_a_place(socket) }
-}
-
-fn send_goodbye(socket: net.Conn, reason: listener.EndReason) {
-  // A connection that was cut off may be partway through a row, so it's sent nothing more.
-  claim if reason is :stopped(_) | :aborted { Net.write never called }
-  claim before Net.write(_, bytes) { is_error_line(bytes) and Net.write never called }
-  claim never uses network except [Net.write]
-
-  refusal: Refusal = match reason {
-    :full => :busy
-    :idle => :timed_out
-    :draining => :shutting_down
-    :too_long => :line_too_long
-    :stopped(_) | :closed | :aborted => return
-  }
-
-  _ = Net.write(socket, protocol.error_line(refusal))
 }

@@ -4,37 +4,20 @@
 // and the listener is only asked to read if there's input, or if no replies are waiting. It's only
 // left to time a client's silence once the client has taken every reply.
 import net
-import runtime
 import tasks
 import server/listener { Connection, EndReason }
-import server/slots
 import ./delivery { Delivery, wait_for_client }
 import ./outbox { Outbox }
 import ./places { Hold }
 
-// This comes out of the 0.6 s that a shutdown keeps for last messages.
-const last_flush_timeout = 200ms
-
-// Nothing wakes us when a client takes a reply that the socket holds, so we look this often. A wait
-// that can't be canceled looks for a shutdown as often.
+// Nothing wakes us when a client takes a reply that the socket holds, so we look this often.
 const look_interval = 250ms
-
-const discard_size = 64 << 10
-
-// This is the same eight seconds that the listener allows a client after any other refusal.
-const turned_away_timeout = 8s
-
-// A core stops accepting anyone while it's turning about 64 clients away, so we stay below that.
-const turned_away: slots.Limit = slots.Limit { name: "turned_away", max_per_key: 48 }
-
-// These clients have no place, so they have to hold very little memory.
-const turned_away_discard_size = 16 << 10
 
 pub type Wire {
   pub readonly outbox: Outbox,
   delivery: Delivery,
   hold: Hold,
-  has_sent_a_row: Bool = false,
+  pub readonly has_sent_a_row: Bool = false,
 }
 
 pub fn Wire.new() -> Wire {
@@ -57,6 +40,15 @@ pub fn Wire.send(edit self, connection: Connection, reply: [u8]) {
   // While there's input to work on, small replies are held back to be written together.
   is_worth_a_write = @outbox.add(reply)
   if is_worth_a_write or connection.buffered_size() == 0 { @outbox.flush(connection.socket) }
+}
+
+// Writes as much as the socket has room for, without waiting.
+pub fn Wire.flush(edit self, socket: net.Conn) {
+  claim @outbox.added == old @outbox.added
+  claim if fails { fails :aborted }
+  claim never uses network except [Outbox.flush]
+
+  @outbox.flush(socket)
 }
 
 pub fn Wire.note_row_sent(edit self) {
@@ -151,7 +143,7 @@ fn Wire.flush_until_input(edit self, socket: net.Conn) -> Bool {
 //
 // A client can only be dropped to make room while the listener waits for its input. So this also
 // tells the listener whether to spare it, in this wait and in the read that follows.
-fn Wire.fill_and_guard_place(edit self, edit connection: Connection) -> Bool {
+pub fn Wire.fill_and_guard_place(edit self, edit connection: Connection) -> Bool {
   claim @outbox == old @outbox and connection.consumed == old connection.consumed
   claim if succeeds and not result { last Net.unacked_bytes returned 0 }
   claim never uses network except [Connection.fill_buffer, Delivery.look]
@@ -170,82 +162,4 @@ fn Wire.fill_and_guard_place(edit self, edit connection: Connection) -> Bool {
     tasks.limit_waits(look_interval, () => connection.fill_buffer()) catch :idle { continue }
     return true
   }
-}
-
-// Sends all that's waiting, at the end of a connection.
-pub fn Wire.finish(edit self, socket: net.Conn) {
-  claim if succeeds { @outbox.written == old @outbox.added } else { fails :aborted }
-  claim never uses network except [Wire.flush_all, wait_for_delivery]
-
-  @flush_all(socket) catch :draining {}
-  if tasks.is_canceled() {
-    // A shutdown's time is up.
-    tasks.uncanceled(last_flush_timeout, () => {
-      @flush_all(socket) catch :draining { return }
-      wait_for_delivery(socket)
-    })
-  }
-
-  if not @outbox.is_empty() { fail EndReason.aborted }
-}
-
-// Once the server has exited, a byte from the client would reset it, and lose what's still in
-// transit.
-fn wait_for_delivery(socket: net.Conn) {
-  claim never uses network except [Net.unacked_bytes]
-
-  while Net.unacked_bytes(socket) > 0 and tasks.sleep(5ms) is :woke {}
-}
-
-// The client may not read until it has sent everything, so what it sends is thrown away.
-fn Wire.flush_all(edit self, socket: net.Conn) {
-  claim @outbox.added == old @outbox.added
-  claim if succeeds { @outbox.is_empty() } else { fails :aborted | :draining }
-  claim never uses network except [Outbox.flush, Net.read_some, wait_for_client]
-
-  var discarded = List<u8>()
-  loop {
-    @outbox.flush(socket)
-    if @outbox.is_empty() { return }
-    discarded.clear()
-    is_sending = Net.read_some(socket, edit discarded, discard_size) is :ok(_)
-    wait_for_client(socket, or_input: is_sending)
-  }
-}
-
-// Closing while a client is still sending would reset it, and lose the rows that it has yet to
-// read. The listener only reads on for a few seconds, which isn't enough for a slow scan.
-pub fn Wire.linger(edit self, edit connection: Connection) {
-  claim never uses network except [Net.shutdown, Wire.fill_and_guard_place, Connection.read_some]
-
-  if not @has_sent_a_row { return }
-  Net.shutdown(connection.socket)
-  loop {
-    connection.mark_idle()
-    if connection.buffered_size() == 0 {
-      _ = @fill_and_guard_place(edit connection) catch _ { return }
-    }
-
-    _ = connection.read_some(discard_size) catch _ { return }
-  }
-}
-
-// Throws away what a client with no place still sends, so that it gets as far as reading its error.
-// The listener only does that for half a second, and cancels `on_end` after little more than one.
-pub fn linger_without_a_place(socket: net.Conn) {
-  claim never uses network except [Net.shutdown, Net.read]
-
-  Net.shutdown(socket)
-  core = runtime.read(:core) else 0  // It's none if there's only one.
-  _ = slots.try_run(turned_away, "{core}", () => tasks.uncanceled(turned_away_timeout, () => {
-    var discarded = List<u8>()
-    while tasks.yield_now() and not listener.is_draining() {
-      discarded.clear()
-      read = tasks.limit_waits(look_interval, () => {
-        Net.read(socket, edit discarded, turned_away_discard_size)
-      })
-
-      if read is :closed | :malformed { return }
-    }
-  }))
 }
