@@ -117,55 +117,75 @@ fn wait_for_delivery(socket: net.Conn) {
   while Net.unacked_bytes(socket) > 0 and tasks.sleep(5ms) is :woke {}
 }
 
-// The client may not read until it has sent everything, so what it sends is thrown away.
+// A client may not read until it has sent everything, so the three functions below throw its input
+// away. Each does that for a different time:
+// - `flush_all` goes on until the socket has been given every reply, even in a shutdown.
+// - `linger` goes on while a refused client sends or takes something every minute. That client
+//   still has a place, so it's read as any other is, and the listener can drop it or time it out.
+// - `linger_without_a_place` goes on for eight seconds.
+// The listener won't read for the first or the last, so they empty the socket into a Sink.
+
 fn flush_all(socket: net.Conn, edit wire: Wire) {
   claim wire.outbox.added == old wire.outbox.added
   claim if succeeds { wire.outbox.is_empty() } else { fails :aborted | :draining }
-  claim never uses network except [Wire.flush, Net.read_some, wait_for_client]
+  claim never uses network except [Wire.flush, Sink.discard, wait_for_client]
 
-  var discarded = List<u8>()
+  var sink = Sink { read_size: discard_size }
   loop {
     wire.flush(socket)
     if wire.outbox.is_empty() { return }
-    discarded.clear()
-    is_sending = Net.read_some(socket, edit discarded, discard_size) is :ok(_)
-    wait_for_client(socket, or_input: is_sending)
+    input = sink.discard(socket)
+    wait_for_client(socket, or_input: input is not :ended)
   }
 }
 
 // Closing while a client is still sending would reset it, and lose the rows that it has yet to
 // read. The listener only reads on for a few seconds, which isn't enough for a slow scan.
 fn linger(edit connection: Connection, edit wire: Wire) {
-  claim never uses network except [Net.shutdown, Wire.fill_and_guard_place, Connection.read_some]
+  proved require wire.outbox.is_empty()
+  claim Net.write_some never called
+  claim never uses network except [Net.shutdown, Wire.read_some]
 
   if not wire.has_sent_a_row { return }
   Net.shutdown(connection.socket)
   loop {
     connection.mark_idle()
-    if connection.buffered_size() == 0 {
-      _ = wire.fill_and_guard_place(edit connection) catch _ { return }
-    }
-
-    _ = connection.read_some(discard_size) catch _ { return }
+    _ = wire.read_some(edit connection, discard_size) catch _ { return }
   }
 }
 
-// Throws away what a client with no place still sends, so that it gets as far as reading its error.
-// The listener only does that for half a second, and cancels `on_end` after little more than one.
+// This lets a client that's turned away get as far as reading its error. The listener only reads on
+// for half a second, and cancels `on_end` after little more than one.
 fn linger_without_a_place(socket: net.Conn) {
-  claim never uses network except [Net.shutdown, Net.read]
+  claim never uses network except [Net.shutdown, Net.wait_for_any, Sink.discard]
 
   Net.shutdown(socket)
   core = runtime.read(:core) else 0  // It's none if there's only one.
   _ = slots.try_run(turned_away, "{core}", () => tasks.uncanceled(turned_away_timeout, () => {
-    var discarded = List<u8>()
+    var sink = Sink { read_size: turned_away_discard_size }
     while tasks.yield_now() and not listener.is_draining() {
-      discarded.clear()
-      read = tasks.limit_waits(shutdown_look_interval, () => {
-        Net.read(socket, edit discarded, turned_away_discard_size)
-      })
-
-      if read is :closed | :malformed { return }
+      input = sink.discard(socket)
+      if input is :ended { return }
+      if input is :quiet {
+        _ = tasks.limit_waits(shutdown_look_interval, () => Net.wait_for_any([socket.id()], []))
+      }
     }
   }))
+}
+
+// The buffer is kept between reads, since a socket only reads 4 KB into a new one.
+type Sink { read_size: Size, buffer: List<u8> = [] }
+
+type Input = flowing | quiet | ended
+
+// Throws away some of what has arrived, without waiting.
+fn Sink.discard(edit self, socket: net.Conn) -> Input {
+  claim never uses network except [Net.read_some]
+
+  @buffer.clear()
+  match Net.read_some(socket, edit @buffer, @read_size) {
+    :ok(0) => :quiet
+    :ok(_) => :flowing
+    :closed | :broken => :ended
+  }
 }

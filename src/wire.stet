@@ -143,7 +143,7 @@ fn Wire.flush_until_input(edit self, socket: net.Conn) -> Bool {
 //
 // A client can only be dropped to make room while the listener waits for its input. So this also
 // tells the listener whether to spare it, in this wait and in the read that follows.
-pub fn Wire.fill_and_guard_place(edit self, edit connection: Connection) -> Bool {
+fn Wire.fill_and_guard_place(edit self, edit connection: Connection) -> Bool {
   claim @outbox == old @outbox and connection.consumed == old connection.consumed
   claim if succeeds and not result { last Net.unacked_bytes returned 0 }
   claim never uses network except [Connection.fill_buffer, Delivery.look]
