@@ -4,6 +4,11 @@ import net
 import tasks
 import server/scenarios { checkpoint, close, send_sigterm, wait, write_bytes }
 import ./model { Job, Turn }
+import ./replies {
+  bad_dimensions, bad_format, bad_mode, bad_option, bad_request, busy, deep, gray_dot,
+  gray_dot_reply, grays, line_too_long, row_of, shutting_down, small_image, small_reply, timed_out,
+  too_many_sizes, too_wide, truncated,
+}
 
 const arguments: [Str] = ["--listen", "127.0.0.1:8090"]
 
@@ -12,25 +17,19 @@ fn with_server(scenario: fn()) { scenarios.run(main, settings: arguments, scenar
 // Sends bytes on the named connection, which stays open, and returns what arrives within a second.
 fn send(connection: Str, bytes: [u8]) -> List<u8> { write_bytes(connection, bytes, 1s).bytes() }
 
-const shutting_down = "error shutting_down the server is stopping, so try again later\n"
-
 test "the dimensions are promised at the start" with scenarios {
   with_server(() => {
     expect send("a", "shrink 400x300 list=fit:40x40 icon=fit:8x8\r\n") == "ok list=40x30 icon=8x6\n"
   })
 }
 
-fn grays(levels: [u8]) -> List<u8> { levels.flat_map(gray => [gray, gray, gray, 255]) }
-
-fn frame(line: Str, levels: [u8]) -> List<u8> { concat([line, "\n", grays(levels)]) }
-
 test "rows come back labeled and interleaved while the rest is still to be sent" with scenarios {
   with_server(() => {
     expect send("a", "shrink 2x4 half=fit:2x2 tile=fill:1x1\n") == "ok half=1x2 tile=1x1\n"
     expect send("a", grays([0, 10])) == ""
-    expect send("a", grays([20, 30])) == frame("row half 0 4", [15])
-    expect send("a", grays([40, 50])) == frame("row tile 0 4", [35])
-    expect send("a", grays([60, 70])) == concat([frame("row half 1 4", [55]), "done\n"])
+    expect send("a", grays([20, 30])) == row_of("half", 0, grays([15]))
+    expect send("a", grays([40, 50])) == row_of("tile", 0, grays([35]))
+    expect send("a", grays([60, 70])) == concat([row_of("half", 1, grays([55])), "done\n"])
   })
 }
 
@@ -38,31 +37,24 @@ test "versions that finish together are sent in the order asked for" with scenar
   with_server(() => {
     _ = send("a", "shrink 2x1 b=fit:1x1 c=fit:2x1 a=fill:1x1\n")
     expect send("a", grays([10, 20])) == concat([
-      frame("row b 0 4", [15]),
-      frame("row c 0 8", [10, 20]),
-      frame("row a 0 4", [10]),
+      row_of("b", 0, grays([15])),
+      row_of("c", 0, grays([10, 20])),
+      row_of("a", 0, grays([10])),
       "done\n",
     ])
   })
 }
 
-fn deep(samples: [u16]) -> List<u8> { samples.flat_map(sample => sample.be_bytes()) }
-
-// The whole reply for versions a, b and so on, which have one row each.
-fn reply_of(promise: Str, rows: [List<u8>]) -> List<u8> {
-  var reply = concat([promise, "\n"])
-  for at, row in rows {
-    reply.extend(concat(["row {"abcd"[at..at + 1]} 0 {row.size}\n", row]))
-  }
-
-  concat([reply, "done\n"])
-}
-
 test "a gray average is rounded once, at each version's depth" with scenarios {
   line = "shrink 2x1:gray8 a=fit:1x1 b=fit:1x1,as=gray16 c=fit:1x1,as=rgba8\n"
   with_server(() => {
-    expect send("a", concat([line, [10, 11]]))
-      == reply_of("ok a=1x1 b=1x1 c=1x1", [[11], [0x0a, 0x8b], [11, 11, 11, 255]])
+    expect send("a", concat([line, [10, 11]])) == concat([
+      "ok a=1x1 b=1x1 c=1x1\n",
+      row_of("a", 0, [11]),
+      row_of("b", 0, [0x0a, 0x8b]),
+      row_of("c", 0, [11, 11, 11, 255]),
+      "done\n",
+    ])
   })
 }
 
@@ -73,10 +65,14 @@ test "16-bit samples may come a byte at a time, and the next image has its own f
     deep([255, 65280, 0, 255, 65280, 200]),
   ])
   with_server(() => {
-    expect sent.flat_map(byte => send("a", [byte]))
-      == reply_of("ok a=1x1 b=1x1", [[0x00, 0xff, 0xff, 0x00, 0x00, 0x64], [1, 254, 0]])
+    expect sent.flat_map(byte => send("a", [byte])) == concat([
+      "ok a=1x1 b=1x1\n",
+      row_of("a", 0, [0x00, 0xff, 0xff, 0x00, 0x00, 0x64]),
+      row_of("b", 0, [1, 254, 0]),
+      "done\n",
+    ])
     expect send("a", concat(["shrink 1x1 a=fit:1x1\n", [1, 2, 3, 4]]))
-      == reply_of("ok a=1x1", [[1, 2, 3, 4]])
+      == concat(["ok a=1x1\n", row_of("a", 0, [1, 2, 3, 4]), "done\n"])
   })
 }
 
@@ -84,61 +80,56 @@ test "gray weighs the colors, and a background doesn't show through an opaque im
     with scenarios {
   line = "shrink 3x1:rgb8 a=fit:3x1,as=gray8 b=fill:1x1,on=123456\n"
   with_server(() => {
-    expect send("a", concat([line, [255, 0, 0, 0, 255, 0, 0, 0, 250]]))
-      == reply_of("ok a=3x1 b=1x1", [[76, 150, 29], [0, 255, 0]])
+    expect send("a", concat([line, [255, 0, 0, 0, 255, 0, 0, 0, 250]])) == concat([
+      "ok a=3x1 b=1x1\n",
+      row_of("a", 0, [76, 150, 29]),
+      row_of("b", 0, [0, 255, 0]),
+      "done\n",
+    ])
   })
 }
 
 test "each version has its own background, which is white where alpha is dropped" with scenarios {
   line = "shrink 2x1 a=fit:1x1 b=fit:1x1,as=rgb8 c=fit:1x1,on=0000FF d=fit:1x1,on=000000,as=gray8\n"
   with_server(() => {
-    expect send("a", concat([line, [255, 0, 0, 255, 0, 255, 0, 0]]))
-      == reply_of("ok a=1x1 b=1x1 c=1x1 d=1x1", [
-        [255, 0, 0, 128],
-        [255, 128, 128],
-        [128, 0, 128, 255],
-        [38],
-      ])
+    expect send("a", concat([line, [255, 0, 0, 255, 0, 255, 0, 0]])) == concat([
+      "ok a=1x1 b=1x1 c=1x1 d=1x1\n",
+      row_of("a", 0, [255, 0, 0, 128]),
+      row_of("b", 0, [255, 128, 128]),
+      row_of("c", 0, [128, 0, 128, 255]),
+      row_of("d", 0, [38]),
+      "done\n",
+    ])
   })
 }
 
 test "a hidden color is kept along with alpha, and never shown without it" with scenarios {
   line = "shrink 1x1:rgba16 a=fit:1x1,as=rgba8 b=fit:1x1,as=rgb8 c=fit:1x1,as=rgb16,on=102030\n"
   with_server(() => {
-    expect send("a", concat([line, deep([2570, 5140, 7710, 0])]))
-      == reply_of("ok a=1x1 b=1x1 c=1x1", [
-        [10, 20, 30, 0],
-        [255, 255, 255],
-        deep([4112, 8224, 12336]),
-      ])
+    expect send("a", concat([line, deep([2570, 5140, 7710, 0])])) == concat([
+      "ok a=1x1 b=1x1 c=1x1\n",
+      row_of("a", 0, [10, 20, 30, 0]),
+      row_of("b", 0, [255, 255, 255]),
+      row_of("c", 0, deep([4112, 8224, 12336])),
+      "done\n",
+    ])
   })
 }
 
 test "a bad format or option is refused in place of the promise" with scenarios {
   with_server(() => {
-    expect send("a", "shrink 4x4:cmyk8 a=fit:2x2\n")
-      == "error bad_format a format is gray8, gray16, rgb8, rgb16, rgba8 or rgba16\n"
-    expect send("b", "shrink 4x4 a=fit:2x2,\n")
-      == "error bad_option the options are as=FORMAT and on=RRGGBB, each once at most\n"
+    expect send("a", "shrink 4x4:cmyk8 a=fit:2x2\n") == bad_format
+    expect send("b", "shrink 4x4 a=fit:2x2,\n") == bad_option
   })
-}
-
-// A version's rows, from row `first` on.
-fn rows_of(label: Str, first: Int, rows: [List<u8>]) -> List<u8> {
-  var frames = List<u8>()
-  for at, row in rows {
-    frames.extend(concat(["row {label} {first + at} {row.size}\n", row]))
-  }
-
-  frames
 }
 
 test "a pad's top margin comes with the first source row, and its bottom with the last"
     with scenarios {
   with_server(() => {
     expect send("a", "shrink 4x2:gray8 a=pad:2x3\n") == "ok a=2x3\n"
-    expect send("a", [10, 20, 30, 40]) == rows_of("a", 0, [[10, 10]])
-    expect send("a", [50, 60, 70, 80]) == concat([rows_of("a", 1, [[35, 55], [10, 10]]), "done\n"])
+    expect send("a", [10, 20, 30, 40]) == row_of("a", 0, [10, 10])
+    expect send("a", [50, 60, 70, 80])
+      == concat([row_of("a", 1, [35, 55]), row_of("a", 2, [10, 10]), "done\n"])
   })
 }
 
@@ -146,8 +137,9 @@ test "a pad isn't enlarged, and its odd pixels go to the right and the bottom" w
   with_server(() => {
     expect send("a", "shrink 2x1:gray8 a=pad:5x2 b=pad:2x1\n") == "ok a=5x2 b=2x1\n"
     expect send("a", [7, 9]) == concat([
-      rows_of("a", 0, [[7, 7, 9, 7, 7], [7, 7, 7, 7, 7]]),
-      rows_of("b", 0, [[7, 9]]),
+      row_of("a", 0, [7, 7, 9, 7, 7]),
+      row_of("a", 1, [7, 7, 7, 7, 7]),
+      row_of("b", 0, [7, 9]),
       "done\n",
     ])
   })
@@ -158,10 +150,10 @@ test "margins are the background if there's one, or else the top left pixel" wit
     expect send("a", "shrink 1x2:rgb8 a=pad:3x2,on=0000ff b=pad:2x2,as=gray8\n")
       == "ok a=3x2 b=2x2\n"
     expect send("a", [255, 0, 0])
-      == rows_of("a", 0, [[0, 0, 255, 255, 0, 0, 0, 0, 255]]) + rows_of("b", 0, [[76, 76]])
+      == row_of("a", 0, [0, 0, 255, 255, 0, 0, 0, 0, 255]) + row_of("b", 0, [76, 76])
     expect send("a", [0, 255, 0]) == concat([
-      rows_of("a", 1, [[0, 0, 255, 0, 255, 0, 0, 0, 255]]),
-      rows_of("b", 1, [[150, 76]]),
+      row_of("a", 1, [0, 0, 255, 0, 255, 0, 0, 0, 255]),
+      row_of("b", 1, [150, 76]),
       "done\n",
     ])
   })
@@ -171,27 +163,34 @@ test "margins are at the version's depth" with scenarios {
   line = "shrink 1x1:rgba16 a=pad:2x1 b=pad:2x1,as=rgba8,on=102030\n"
   pixel = deep([258, 0, 65535, 65535])
   with_server(() => {
-    expect send("a", concat([line, pixel]))
-      == reply_of("ok a=2x1 b=2x1", [pixel + pixel, [1, 0, 255, 255, 16, 32, 48, 255]])
+    expect send("a", concat([line, pixel])) == concat([
+      "ok a=2x1 b=2x1\n",
+      row_of("a", 0, pixel + pixel),
+      row_of("b", 0, [1, 0, 255, 255, 16, 32, 48, 255]),
+      "done\n",
+    ])
   })
 }
 
 test "each version sends all of its rows that are due before the next has its turn" with scenarios {
   with_server(() => {
     expect send("a", "shrink 1x2:gray8 a=pad:1x5 b=fit:1x2\n") == "ok a=1x5 b=1x2\n"
-    expect send("a", [1]) == rows_of("a", 0, [[1], [1]]) + rows_of("b", 0, [[1]])
-    expect send("a", [2])
-      == concat([rows_of("a", 2, [[2], [1], [1]]), rows_of("b", 1, [[2]]), "done\n"])
+    expect send("a", [1]) == concat([row_of("a", 0, [1]), row_of("a", 1, [1]), row_of("b", 0, [1])])
+    expect send("a", [2]) == concat([
+      row_of("a", 2, [2]),
+      row_of("a", 3, [1]),
+      row_of("a", 4, [1]),
+      row_of("b", 1, [2]),
+      "done\n",
+    ])
   })
 }
 
 test "a pad's box is checked, and a bad mode is told all three" with scenarios {
   with_server(() => {
-    expect send("a", "shrink 1x1 a=pad:100000x1 b=fit:1x1\n")
-      == "error too_wide the versions' widths may add up to at most 100000\n"
-    expect send("b", "shrink 1x1 a=pad:0x5\n")
-      == "error bad_dimensions dimensions are WxH, each from 1 to 1000000\n"
-    expect send("c", "shrink 1x1 a=PAD:1x1\n") == "error bad_mode the mode is fit, fill or pad\n"
+    expect send("a", "shrink 1x1 a=pad:100000x1 b=fit:1x1\n") == too_wide
+    expect send("b", "shrink 1x1 a=pad:0x5\n") == bad_dimensions
+    expect send("c", "shrink 1x1 a=PAD:1x1\n") == bad_mode
   })
 }
 
@@ -221,7 +220,7 @@ test "clients that send two images each, in pieces and at once, get the model's 
 test "an image isn't done until the rows that are cropped away have arrived" with scenarios {
   with_server(() => {
     expect send("a", "shrink 1x3 v=fill:1x1\n") == "ok v=1x1\n"
-    expect send("a", grays([1, 2])) == frame("row v 0 4", [2])
+    expect send("a", grays([1, 2])) == row_of("v", 0, grays([2]))
     expect send("a", grays([3])) == "done\n"
   })
 }
@@ -229,8 +228,13 @@ test "an image isn't done until the rows that are cropped away have arrived" wit
 test "two images can be sent without waiting, however the bytes are split" with scenarios {
   // A pixel of 10 is also a line break.
   sent = concat(["shrink 2x1 a=fit:1x1\n", grays([10, 20]), "shrink 1x1 b=fit:1x1\n", grays([10])])
-  expected =
-    concat([frame("ok a=1x1\nrow a 0 4", [15]), frame("done\nok b=1x1\nrow b 0 4", [10]), "done\n"])
+  expected = concat([
+    "ok a=1x1\n",
+    row_of("a", 0, grays([15])),
+    "done\nok b=1x1\n",
+    row_of("b", 0, grays([10])),
+    "done\n",
+  ])
   with_server(() => {
     for cut in 0..=sent.size {
       expect send("a", sent[..cut]) + send("a", sent[cut..]) == expected
@@ -246,7 +250,7 @@ test "clients that send at the same time each get their own image" with scenario
     }))
 
     for i, reply in replies {
-      expect reply == concat([frame("ok v=1x1\nrow v 0 4", [u8(10 * i + 1)]), "done\n"])
+      expect reply == concat(["ok v=1x1\n", row_of("v", 0, grays([u8(10 * i + 1)])), "done\n"])
     }
   })
 }
@@ -256,7 +260,7 @@ test "an image that's abandoned leaves nothing behind" with scenarios {
     expect send("a", concat(["shrink 1x2 v=fit:1x1\n", grays([200])])) == "ok v=1x1\n"
     close("a")
     reply = send("a", concat(["shrink 1x2 v=fit:1x1\n", grays([2, 4])]))
-    expect reply == concat([frame("ok v=1x1\nrow v 0 4", [3]), "done\n"])
+    expect reply == concat(["ok v=1x1\n", row_of("v", 0, grays([3])), "done\n"])
   })
 }
 
@@ -264,7 +268,7 @@ test "a client that stalls in a row is told so, and isn't told that it's done" w
   with_server(() => {
     expect send("a", "shrink 1x1 v=fit:1x1\nRGB") == "ok v=1x1\n"
     wait(60s)
-    expect send("a", "") == "error timed_out nothing arrived for too long\n"
+    expect send("a", "") == timed_out
   })
 }
 
@@ -288,7 +292,7 @@ test "an image has three seconds to finish after SIGTERM, and no other starts" w
       send("a", grays([4]))
     })
 
-    expect reply == concat([frame("row v 0 4", [3]), "done\n", shutting_down])
+    expect reply == concat([row_of("v", 0, grays([3])), "done\n", shutting_down])
     expect since.exit_codes() == [0]
   })
 }
@@ -296,9 +300,9 @@ test "an image has three seconds to finish after SIGTERM, and no other starts" w
 test "a refusal says why, and closes the connection" with scenarios {
   with_server(() => {
     reply = write_bytes("a", "shrink 0x3 a=fit:1x1\nshrink 3x3 a=fit:1x1\n", 1s)
-    expect reply.bytes() == "error bad_dimensions dimensions are WxH, each from 1 to 1000000\n"
+    expect reply.bytes() == bad_dimensions
     expect reply.is_closed()
-    expect send("b", "x".repeat(5000)) == "error line_too_long a request is at most 4096 bytes\n"
+    expect send("b", "x".repeat(5000)) == line_too_long
   })
 }
 
@@ -307,8 +311,7 @@ test "a request's line may have 4,096 bytes, not counting its ending" with scena
   request = "shrink 1x1 v=fit:1x1"
   with_server(() => {
     expect send("a", request.pad_start(4096) + ending) == "ok v=1x1\n"
-    expect send("b", request.pad_start(4097) + ending)
-      == "error line_too_long a request is at most 4096 bytes\n"
+    expect send("b", request.pad_start(4097) + ending) == line_too_long
   })
 }
 
@@ -325,7 +328,7 @@ test "a silent client is dropped after a minute" with scenarios {
   with_server(() => {
     expect send("a", "shrink") == ""
     wait(60s)
-    expect send("a", "") == "error timed_out nothing arrived for too long\n"
+    expect send("a", "") == timed_out
   })
 }
 
@@ -355,7 +358,7 @@ fn SlowClient.new(width: Int) -> SlowClient {
   row = List.filled(4 * width, u8(7))
   for y in 0..rows {
     expect Net.write(socket, row) is :sent
-    for label in labels { owed.extend(concat(["row {label} {y} {row.size}\n", row])) }
+    for label in labels { owed.extend(row_of(label, y, row)) }
   }
 
   SlowClient { socket, owed }
@@ -424,8 +427,6 @@ fn serve_with(places: Int) -> u8 {
   0
 }
 
-const busy = "error busy the server is full, so try again later\n"
-
 test "a public address gets as many places as a private one" with scenarios {
   address = fake_net.nth_address(each(1, 2))
   scenarios.run(() => serve_with(places: 16), settings: arguments, () => {
@@ -446,7 +447,7 @@ test "a slow scanner keeps its place in a full server while it gets rows" with s
     for y in 0..8 {
       wait(50s)
       expect send("new-{y}", "shrink 1x1 v=fit:1x1\n") == busy
-      expect send("slow", grays([7])) == frame("row v {y} 4", [7])
+      expect send("slow", grays([7])) == row_of("v", y, grays([7]))
     }
   })
 }
@@ -483,7 +484,7 @@ fn Scan.turns(self) -> List<Turn> {
   ]
   for y in 0..height {
     row = List.filled_by(4 * @width, at => u8((at + 7 * y) % 251))
-    reply = labels.flat_map(label => concat(["row {label} {y} {row.size}\n", row]))
+    reply = labels.flat_map(label => row_of(label, y, row))
     turns.push(Turn { sent: row, reply })
   }
 
@@ -538,11 +539,11 @@ fn SlowClient.end_with(edit self, finale: Finale) -> Ending {
     :closes_mid_line => @send("shrink 1x")
     :closes_mid_image => {
       @send("shrink 1x1 v=fit:1x1\nRGB")
-      @owed.extend("ok v=1x1\nerror truncated the image ended before its last row\n")
+      @owed.extend("ok v=1x1\n{truncated}")
     }
     :sends_a_long_line => {
       @send("x".repeat(200_000))
-      @owed.extend("error line_too_long a request is at most 4096 bytes\n")
+      @owed.extend(line_too_long)
       return :closed
     }
     :sends_a_refused_scan => {
@@ -552,7 +553,7 @@ fn SlowClient.end_with(edit self, finale: Finale) -> Ending {
         @send(List.filled(100_000, u8(7)))
       }
 
-      @owed.extend("error bad_mode the mode is fit, fill or pad\n")
+      @owed.extend(bad_mode)
       return :closed
     }
   }
@@ -606,11 +607,7 @@ test "an image that ends inside a sample is truncated" with scenarios {
     client.send(concat(["shrink 1x2:gray16 a=fit:1x2\n", [1, 2, 3]]))
     Net.shutdown(client.socket)
     expect client.read(0s) == :closed
-    expect client.received == concat([
-      "ok a=1x2\nrow a 0 2\n",
-      [1, 2],
-      "error truncated the image ended before its last row\n",
-    ])
+    expect client.received == concat(["ok a=1x2\n", row_of("a", 0, [1, 2]), truncated])
   })
 }
 
@@ -622,9 +619,10 @@ test "a truncated image gets its top margin, but not its bottom" with scenarios 
     expect client.read(0s) == :closed
     expect client.received == concat([
       "ok a=1x5 b=1x2\n",
-      rows_of("a", 0, [[1], [1]]),
-      rows_of("b", 0, [[1]]),
-      "error truncated the image ended before its last row\n",
+      row_of("a", 0, [1]),
+      row_of("a", 1, [1]),
+      row_of("b", 0, [1]),
+      truncated,
     ])
   })
 }
@@ -693,11 +691,14 @@ test "a shutdown waits for a late reader whose image is done" with scenarios {
 fn SlowClient.with_tall_margin() -> SlowClient {
   var client = SlowClient.connect()
   client.send(concat(["shrink 1x2:gray8 a=pad:10000x1002\n", [7]]))
-  client.owed = concat(["ok a=10000x1002\n", rows_of("a", 0, half_of_the_tile())])
+  client.owed = concat(["ok a=10000x1002\n", half_of_the_tile(from: 0)])
   client
 }
 
-fn half_of_the_tile() -> List<List<u8>> { List.filled(501, List.filled(10_000, u8(7))) }
+fn half_of_the_tile(from: Int) -> List<u8> {
+  pixels = List.filled(10_000, u8(7))
+  model.range(501).flat_map(y => row_of("a", from + y, pixels))
+}
 
 test "a client that takes minutes to read a margin keeps its place in a full server"
     with scenarios {
@@ -714,7 +715,7 @@ test "a client that takes minutes to read a margin keeps its place in a full ser
     expect send("new-5", "shrink 1x1 v=fit:1x1\n") == busy
     client.send([7])
     expect client.read(0s) == :still_open
-    expect client.received == concat([client.owed, rows_of("a", 501, half_of_the_tile()), "done\n"])
+    expect client.received == concat([client.owed, half_of_the_tile(from: 501), "done\n"])
   })
 }
 
@@ -726,9 +727,6 @@ test "a client that never reads its margin is reset after a minute" with scenari
     expect client.owed.starts_with(client.received)
   })
 }
-
-const small_image = "shrink 1x1 a=fit:1x1\nRGBA"
-const small_reply = "ok a=1x1\nrow a 0 4\nRGBAdone\n"
 
 fn SlowClient.send_turns(edit self, turns: [Turn]) {
   for turn in turns {
@@ -814,7 +812,7 @@ test "a client that takes something every minute keeps its place, and gets every
     :between_images => ("", small_image, small_reply)
     :mid_line => (small_image[..9], small_image[9..], small_reply)
     :mid_image => (small_image[..23], small_image[23..], small_reply)
-    :refused => ("shrink 1x1 a=zoom:1x1\n", "RGBA", "error bad_mode the mode is fit, fill or pad\n")
+    :refused => ("shrink 1x1 a=zoom:1x1\n", "RGBA", bad_mode)
   }
 
   with_server_for_one_slow_reader(() => {
@@ -850,8 +848,7 @@ test "a slow reader that stops is timed out a minute after it last took somethin
     wait(2s)
     expect try_a_newcomer() == small_reply
     expect client.read(0s) == :closed
-    expect client.received
-      == concat([client.owed, "error timed_out nothing arrived for too long\n"])
+    expect client.received == concat([client.owed, timed_out])
   })
 }
 
@@ -899,8 +896,8 @@ test "whatever a new client is refused for, it has eight seconds to finish sendi
   long_line = "x".repeat(5000)
   (line, error) = each(
     ("shrink 4000x3000 a=fit:1x1\n", busy),
-    ("shrink 4000x3000 a=zoom:1x1\n", "error bad_mode the mode is fit, fill or pad\n"),
-    (long_line[..], "error line_too_long a request is at most 4096 bytes\n"),
+    ("shrink 4000x3000 a=zoom:1x1\n", bad_mode),
+    (long_line[..], line_too_long),
   )
   with_server_for_one(() => {
     if error == busy {
@@ -967,15 +964,19 @@ test "a crowd that's told busy and stays doesn't keep a new client waiting" with
 test "a request may have tabs, runs of blanks and leading zeros" with scenarios {
   with_server(() => {
     expect send("a", concat(["shrink\t02x1:gray8 \ta=fit:1x1\r\n", [10, 21]]))
-      == reply_of("ok a=1x1", [[16]])
+      == concat(["ok a=1x1\n", row_of("a", 0, [16]), "done\n"])
   })
 }
 
 test "an area whose alpha rounds to 0 still takes its color from its visible pixel" with scenarios {
   line = "shrink 3x1 a=fit:1x1 b=fit:1x1,as=rgba16\n"
   with_server(() => {
-    expect send("a", concat([line, [9, 8, 7, 1, 0, 255, 0, 0, 0, 255, 0, 0]]))
-      == reply_of("ok a=1x1 b=1x1", [[9, 8, 7, 0], [9, 9, 8, 8, 7, 7, 0, 86]])
+    expect send("a", concat([line, [9, 8, 7, 1, 0, 255, 0, 0, 0, 255, 0, 0]])) == concat([
+      "ok a=1x1 b=1x1\n",
+      row_of("a", 0, [9, 8, 7, 0]),
+      row_of("b", 0, [9, 9, 8, 8, 7, 7, 0, 86]),
+      "done\n",
+    ])
   })
 }
 
@@ -983,24 +984,18 @@ test "the sizes are counted after the image's word is checked, and before their 
     with scenarios {
   sizes = " a=zoom:1x1".repeat(33)
   with_server(() => {
-    expect send("a", "shrink 4x4{sizes}\n") == "error too_many_sizes ask for at most 32 sizes\n"
-    expect send("b", "shrink 0x4{sizes}\n")
-      == "error bad_dimensions dimensions are WxH, each from 1 to 1000000\n"
-    expect send("c", "shrink 4x4:cmyk8{sizes}\n")
-      == "error bad_format a format is gray8, gray16, rgb8, rgb16, rgba8 or rgba16\n"
+    expect send("a", "shrink 4x4{sizes}\n") == too_many_sizes
+    expect send("b", "shrink 0x4{sizes}\n") == bad_dimensions
+    expect send("c", "shrink 4x4:cmyk8{sizes}\n") == bad_format
   })
 }
-
-const gray_dot = "shrink 1x1:gray8 a=fit:1x1\n\u{7}"
-const gray_dot_reply = "ok a=1x1\nrow a 0 1\n\u{7}done\n"
 
 test "an empty line between images is refused" with scenarios {
   with_server(() => {
     var client = SlowClient.connect()
     client.send(concat([gray_dot, "\n", gray_dot]))
     expect client.read(0s) == :closed
-    expect client.received
-      == concat([gray_dot_reply, "error bad_request expected shrink WxH LABEL=MODE:WxH ...\n"])
+    expect client.received == concat([gray_dot_reply, bad_request])
   })
 }
 
