@@ -3,7 +3,8 @@ import fake_net
 import net
 import tasks
 import server/scenarios { checkpoint, close, send_sigterm, wait, write_bytes }
-import ./model { Job, Turn }
+import ./client { Client, Finale, Habit, Progress, Reader, Scan, SmallBuffer, half_of_the_tile }
+import ./model { Job }
 import ./replies {
   bad_dimensions, bad_format, bad_mode, bad_option, bad_request, busy, deep, gray_dot,
   gray_dot_reply, grays, line_too_long, row_of, shutting_down, small_image, small_reply, timed_out,
@@ -343,45 +344,9 @@ test "a shutdown doesn't wait for an idle client" with scenarios {
   })
 }
 
-// A client that's owed over 300 KB, where the network holds 64 KB. It keeps back its last row.
-type SlowClient { socket: net.Conn, owed: List<u8>, received: List<u8> = [] }
-
-fn SlowClient.new(width: Int) -> SlowClient {
-  :ok(socket) = Net.connect("127.0.0.1", 8090) else panic("the server is listening")
-  rows = max(14_000 / width, 1)
-  size = "{width}x{rows + 1}"
-  labels = ["a", "b", "c", "d", "e", "f"]
-  sizes = labels.map(label => "{label}=fit:{size}").join(" ")
-  expect Net.write(socket, "shrink {size} {sizes}\n") is :sent
-
-  var owed = concat(["ok {labels.map(label => "{label}={size}").join(" ")}\n"])
-  row = List.filled(4 * width, u8(7))
-  for y in 0..rows {
-    expect Net.write(socket, row) is :sent
-    for label in labels { owed.extend(row_of(label, y, row)) }
-  }
-
-  SlowClient { socket, owed }
-}
-
-type Ending = still_open | closed | reset
-
-// Reads until the connection ends or goes quiet, pausing before each 8 KB.
-fn SlowClient.read(edit self, pause: Duration) -> Ending {
-  loop {
-    wait(pause)
-    match tasks.limit_waits(5s, () => Net.read(@socket, edit @received, 8192)) {
-      :ok(_) => {}
-      :closed => return :closed
-      :malformed => return :reset
-      :timed_out | :canceled => return :still_open
-    }
-  }
-}
-
 test "a client that stops reading for under a minute loses nothing" with scenarios {
   with_server(() => {
-    var client = SlowClient(1000)
+    var client = Client.that_is_behind(1000)
     wait(58s)
     expect client.read(0s) == :still_open
     expect client.received == client.owed
@@ -390,7 +355,7 @@ test "a client that stops reading for under a minute loses nothing" with scenari
 
 test "a client that stops reading is reset after a minute" with scenarios {
   with_server(() => {
-    var client = SlowClient(1000)
+    var client = Client.that_is_behind(1000)
     wait(62s)
     expect client.read(0s) == :reset
     expect client.owed.starts_with(client.received)
@@ -399,7 +364,7 @@ test "a client that stops reading is reset after a minute" with scenarios {
 
 test "a client that catches up during a shutdown gets its rows, and then the error" with scenarios {
   with_server(() => {
-    var client = SlowClient(each(100, 1000, 16_500))
+    var client = Client.that_is_behind(each(100, 1000, 16_500))
     (ending, _) = tasks.all(() => client.read(20ms), send_sigterm)
     expect ending == :closed
     expect client.received == concat([client.owed, shutting_down])
@@ -408,7 +373,7 @@ test "a client that catches up during a shutdown gets its rows, and then the err
 
 test "a shutdown resets a client rather than put an error inside its row" with scenarios {
   with_server(() => {
-    var client = SlowClient(each(100, 1000, 16_500))
+    var client = Client.that_is_behind(each(100, 1000, 16_500))
 
     // It's still reading when time runs out, so there would be room for an error.
     pause = each(130ms, 170ms, 400ms)
@@ -431,7 +396,7 @@ test "a public address gets as many places as a private one" with scenarios {
   address = fake_net.nth_address(each(1, 2))
   scenarios.run(() => serve_with(places: 16), settings: arguments, () => {
     fake_net.at(address)
-    var clients = List.filled_by(17, _ => SlowClient.connect())
+    var clients = List.filled_by(17, _ => Client.connect())
     for at, edit client in clients {
       client.send(small_image)
       client.owed = concat([if at < 16 { small_reply } else { busy }])
@@ -465,103 +430,6 @@ test "a slow scanner that gets no rows loses its place in a full server" with sc
   })
 }
 
-// An image whose versions are all copies of it, so that its replies are large and easy to work out.
-data Scan { width: ScanWidth, kilobytes: ScanKilobytes, copies: Copies }
-
-type ScanWidth = Int where 50 <= it <= 20_000
-type ScanKilobytes = Int where 1 <= it <= 200
-type Copies = Int where 1 <= it <= 3
-
-fn Scan.turns(self) -> List<Turn> {
-  height = (1000 * @kilobytes).ceil_div(4 * @width)
-  size = "{@width}x{height}"
-  labels = ["a", "b", "c"].first_items(@copies)
-  var turns: List<Turn> = [
-    Turn {
-      sent: concat(["shrink {size} {labels.map(label => "{label}=fit:{size}").join(" ")}\n"]),
-      reply: concat(["ok {labels.map(label => "{label}={size}").join(" ")}\n"]),
-    },
-  ]
-  for y in 0..height {
-    row = List.filled_by(4 * @width, at => u8((at + 7 * y) % 251))
-    reply = labels.flat_map(label => row_of(label, y, row))
-    turns.push(Turn { sent: row, reply })
-  }
-
-  turns[height].reply.extend("done\n")
-  turns
-}
-
-// What a client does halfway through sending a line or a row.
-type Habit = sends_on | dawdles | takes_a_little | catches_up
-
-// How a client ends, once it has sent its images.
-type Finale =
-  | stays
-  | closes
-  | closes_mid_line
-  | closes_mid_image
-  | sends_a_long_line
-  | sends_a_refused_scan
-
-fn SlowClient.connect() -> SlowClient {
-  :ok(socket) = Net.connect("127.0.0.1", 8090) else panic("the server is listening")
-  SlowClient { socket, owed: [] }
-}
-
-// The server has to take these bytes in, though nothing is read meanwhile.
-fn SlowClient.send(self, bytes: [u8]) {
-  expect tasks.limit_waits(5s, () => Net.write(@socket, bytes)) is :sent
-}
-
-// Whatever is owed has to come without another byte being sent.
-fn SlowClient.read_up_to(edit self, size: Int) {
-  while @received.size < size {
-    most = size - @received.size
-    expect tasks.limit_waits(1s, () => Net.read(@socket, edit @received, most)) is :ok(_)
-  }
-}
-
-fn SlowClient.follow(edit self, habit: Habit) {
-  match habit {
-    :sends_on => {}
-    :dawdles => wait(55s)
-    :takes_a_little => @read_up_to(min(@received.size + 5000, @owed.size))
-    :catches_up => @read_up_to(@owed.size)
-  }
-}
-
-// Returns how the connection should end.
-fn SlowClient.end_with(edit self, finale: Finale) -> Ending {
-  match finale {
-    :stays => return :still_open
-    :closes => {}
-    :closes_mid_line => @send("shrink 1x")
-    :closes_mid_image => {
-      @send("shrink 1x1 v=fit:1x1\nRGB")
-      @owed.extend("ok v=1x1\n{truncated}")
-    }
-    :sends_a_long_line => {
-      @send("x".repeat(200_000))
-      @owed.extend(line_too_long)
-      return :closed
-    }
-    :sends_a_refused_scan => {
-      @send("shrink 25000x3 v=zoom:1x1\n")
-      for _ in 0..3 {
-        wait(4s)
-        @send(List.filled(100_000, u8(7)))
-      }
-
-      @owed.extend(bad_mode)
-      return :closed
-    }
-  }
-
-  Net.shutdown(@socket)
-  :closed
-}
-
 test "a client that's owed under 4 MiB gets the same bytes whenever it reads" (
   scans: [Scan; 2],
   habits: [(u8, Habit); 4],
@@ -569,7 +437,7 @@ test "a client that's owed under 4 MiB gets the same bytes whenever it reads" (
   finale = each(Finale.all)
   turns = scans.flat_map(scan => scan.turns())
   with_server(() => {
-    var client = SlowClient.connect()
+    var client = Client.connect()
     for at, turn in turns {
       half = turn.sent.size / 2
       client.send(turn.sent[..half])
@@ -589,12 +457,8 @@ test "a client that's owed under 4 MiB gets the same bytes whenever it reads" (
 
 test "a client whose second image is refused can send all of it before it reads" with scenarios {
   with_server(() => {
-    var client = SlowClient.connect()
-    for turn in (Scan { width: 1000, kilobytes: each(4, 200), copies: 1 }).turns() {
-      client.send(turn.sent)
-      client.owed.extend(turn.reply)
-    }
-
+    var client = Client.connect()
+    client.send_turns((Scan { width: 1000, kilobytes: each(4, 200), copies: 1 }).turns())
     ending = client.end_with(:sends_a_refused_scan)
     expect client.read(0s) == ending
     expect client.received == client.owed
@@ -603,7 +467,7 @@ test "a client whose second image is refused can send all of it before it reads"
 
 test "an image that ends inside a sample is truncated" with scenarios {
   with_server(() => {
-    var client = SlowClient.connect()
+    var client = Client.connect()
     client.send(concat(["shrink 1x2:gray16 a=fit:1x2\n", [1, 2, 3]]))
     Net.shutdown(client.socket)
     expect client.read(0s) == :closed
@@ -613,7 +477,7 @@ test "an image that ends inside a sample is truncated" with scenarios {
 
 test "a truncated image gets its top margin, but not its bottom" with scenarios {
   with_server(() => {
-    var client = SlowClient.connect()
+    var client = Client.connect()
     client.send(concat(["shrink 1x2:gray8 a=pad:1x5 b=fit:1x2\n", [1]]))
     Net.shutdown(client.socket)
     expect client.read(0s) == :closed
@@ -629,11 +493,10 @@ test "a truncated image gets its top margin, but not its bottom" with scenarios 
 
 test "a client that's still sending isn't dropped for not reading" with scenarios {
   with_server(() => {
-    var client = SlowClient.connect()
+    var client = Client.connect()
     for turn in (Scan { width: 5000, kilobytes: 200, copies: 1 }).turns() {
       wait(55s)
-      client.send(turn.sent)
-      client.owed.extend(turn.reply)
+      client.send_turns([turn])
     }
 
     expect client.read(0s) == :still_open
@@ -646,12 +509,8 @@ test "a client that's a little behind when a shutdown's time runs out gets its r
     with scenarios {
   turns = (Scan { width: 1000, kilobytes: 200, copies: 1 }).turns()
   with_server(() => {
-    var client = SlowClient.connect()
-    for turn in turns[..each(20, 40)] {
-      client.send(turn.sent)
-      client.owed.extend(turn.reply)
-    }
-
+    var client = Client.connect()
+    client.send_turns(turns[..each(20, 40)])
     since = checkpoint()
     (ending, exited_at) = tasks.all(
       () => {
@@ -671,12 +530,8 @@ test "a client that's a little behind when a shutdown's time runs out gets its r
 
 test "a shutdown waits for a late reader whose image is done" with scenarios {
   with_server(() => {
-    var client = SlowClient.connect()
-    for turn in (Scan { width: 1000, kilobytes: 200, copies: 1 }).turns() {
-      client.send(turn.sent)
-      client.owed.extend(turn.reply)
-    }
-
+    var client = Client.connect()
+    client.send_turns((Scan { width: 1000, kilobytes: 200, copies: 1 }).turns())
     (ending, _) = tasks.all(() => {
       wait(3s)
       client.read(0s)
@@ -687,23 +542,10 @@ test "a shutdown waits for a late reader whose image is done" with scenarios {
   })
 }
 
-// Its top margin is over 4 MiB, so the server is still painting that for as long as it's unread.
-fn SlowClient.with_tall_margin() -> SlowClient {
-  var client = SlowClient.connect()
-  client.send(concat(["shrink 1x2:gray8 a=pad:10000x1002\n", [7]]))
-  client.owed = concat(["ok a=10000x1002\n", half_of_the_tile(from: 0)])
-  client
-}
-
-fn half_of_the_tile(from: Int) -> List<u8> {
-  pixels = List.filled(10_000, u8(7))
-  model.range(501).flat_map(y => row_of("a", from + y, pixels))
-}
-
 test "a client that takes minutes to read a margin keeps its place in a full server"
     with scenarios {
   with_server_for_one(() => {
-    var client = SlowClient.with_tall_margin()
+    var client = Client.with_tall_margin()
     for turn in 1..=4 {
       wait(50s)
       expect send("new-{turn}", "shrink 1x1 v=fit:1x1\n") == busy
@@ -721,18 +563,11 @@ test "a client that takes minutes to read a margin keeps its place in a full ser
 
 test "a client that never reads its margin is reset after a minute" with scenarios {
   with_server(() => {
-    var client = SlowClient.with_tall_margin()
+    var client = Client.with_tall_margin()
     wait(62s)
     expect client.read(0s) == :reset
     expect client.owed.starts_with(client.received)
   })
-}
-
-fn SlowClient.send_turns(edit self, turns: [Turn]) {
-  for turn in turns {
-    @send(turn.sent)
-    @owed.extend(turn.reply)
-  }
 }
 
 // Returns what a new client is told, which then leaves.
@@ -742,38 +577,10 @@ fn try_a_newcomer() -> List<u8> {
   reply
 }
 
-// The simulated network holds 64 KB, and counts it as received. With this provider it's still in
-// the server's socket, as it is when a real client has a small buffer.
-data SmallBuffer {}
-
-SmallBuffer is Net {
-  fn unacked_bytes(self, socket: net.Conn) -> Int {
-    max(Net.bytes_written(socket) - Reader.taken(), 0)
-  }
-
-  forward listen, listen_as, accept, connect, connect_public, read, read_some, peek, peer_key
-  forward write, write_pieces, write_counted, write_some, bytes_written
-  forward wait_for_any, wait_for_close, cancel_on_close, cancel_holder, keep_open, attach_to_task
-  forward shutdown, close, reset_on_close, is_open
-}
-
-shared port Reader = Progress { taken, note }
-
-type Progress { size: Size = 0 }
-
-fn Progress.taken(self) -> Size { @size }
-
-fn Progress.note(edit self, size: Size) { @size = size }
-
 fn with_server_for_one_slow_reader(scenario: fn()) {
   scenarios.run(() => {
     with Net = SmallBuffer {} { serve_with(places: 1) }
   }, settings: arguments, scenario)
-}
-
-fn SlowClient.sip(edit self, size: Int) {
-  @read_up_to(min(@received.size + size, @owed.size))
-  Reader.note(@received.size)
 }
 
 test "a slow reader keeps its place in a full server, during an image or after it"
@@ -781,7 +588,7 @@ test "a slow reader keeps its place in a full server, during an image or after i
   turns = (Scan { width: 1000, kilobytes: 200, copies: 1 }).turns()
   sent_first = each(11, turns.size)
   with_server_for_one_slow_reader(() => {
-    var client = SlowClient.connect()
+    var client = Client.connect()
     client.send_turns(turns[..sent_first])
     for _ in 0..30 {
       wait(10s)
@@ -816,7 +623,7 @@ test "a client that takes something every minute keeps its place, and gets every
   }
 
   with_server_for_one_slow_reader(() => {
-    var client = SlowClient.connect()
+    var client = Client.connect()
     client.send_turns(scan.turns())
     client.send(first)
     for (pause, sip) in sips {
@@ -839,7 +646,7 @@ test "a slow reader that stops is timed out a minute after it last took somethin
     with scenarios, Reader = Progress {} {
   turns = (Scan { width: 1000, kilobytes: 40, copies: 1 }).turns()
   with_server_for_one_slow_reader(() => {
-    var client = SlowClient.connect()
+    var client = Client.connect()
     client.send_turns(turns[..each(5, turns.size)])
     wait(50s)
     client.sip(1000)
@@ -855,7 +662,7 @@ test "a slow reader that stops is timed out a minute after it last took somethin
 test "a slow scanner that leaves its rows in the socket loses its place in a full server"
     with scenarios, Reader = Progress {} {
   with_server_for_one_slow_reader(() => {
-    var client = SlowClient.connect()
+    var client = Client.connect()
     client.send_turns((Scan { width: 1000, kilobytes: 40, copies: 1 }).turns()[..5])
     for _ in 0..4 {
       wait(50s)
@@ -873,7 +680,7 @@ test "a client that's told busy can finish sending before it reads, and holds no
     with scenarios {
   with_server_for_one(() => {
     expect send("first", "shrink 1x1 v=fit:1x1\n") == "ok v=1x1\n"
-    var client = SlowClient.connect()
+    var client = Client.connect()
     client.send("shrink 4000x300 a=fit:200x200\n")
     for second in 1..=5 {
       wait(1s)
@@ -904,7 +711,7 @@ test "whatever a new client is refused for, it has eight seconds to finish sendi
       expect send("first", "shrink 1x1 v=fit:1x1\n") == "ok v=1x1\n"
     }
 
-    var client = SlowClient.connect(), left = 7900, turn = 0
+    var client = Client.connect(), left = 7900, turn = 0
     client.send(line)
     while left > 0 {
       gap = min(gaps[turn % 3], left)
@@ -922,7 +729,7 @@ test "whatever a new client is refused for, it has eight seconds to finish sendi
 test "a client that's told busy may pause, and is cut off after its eight seconds" with scenarios {
   with_server_for_one(() => {
     expect send("first", "shrink 1x1 v=fit:1x1\n") == "ok v=1x1\n"
-    client = SlowClient.connect()
+    client = Client.connect()
     wait(7900ms)
     client.send(List.filled(200_000, u8(7)))
     wait(1s)
@@ -937,7 +744,7 @@ test "a client that's told busy may pause, and is cut off after its eight second
 test "a shutdown doesn't wait for a client that's told busy" with scenarios {
   with_server_for_one(() => {
     expect send("first", small_image) == small_reply
-    var client = SlowClient.connect()
+    var client = Client.connect()
     client.send("shrink 4000x3000 a=fit:1x1\n")
     wait(each(100ms, 2s))
     since = checkpoint()
@@ -949,7 +756,7 @@ test "a shutdown doesn't wait for a client that's told busy" with scenarios {
 test "a crowd that's told busy and stays doesn't keep a new client waiting" with scenarios {
   with_server_for_one(() => {
     expect send("first", small_image) == small_reply
-    var crowd = List.filled_by(100, _ => SlowClient.connect())
+    var crowd = List.filled_by(100, _ => Client.connect())
     for edit client in crowd {
       client.read_up_to(busy.size)
       expect client.received == busy
@@ -992,7 +799,7 @@ test "the sizes are counted after the image's word is checked, and before their 
 
 test "an empty line between images is refused" with scenarios {
   with_server(() => {
-    var client = SlowClient.connect()
+    var client = Client.connect()
     client.send(concat([gray_dot, "\n", gray_dot]))
     expect client.read(0s) == :closed
     expect client.received == concat([gray_dot_reply, bad_request])
@@ -1002,7 +809,7 @@ test "an empty line between images is refused" with scenarios {
 test "a client that sends nothing loses its place in a full server after five seconds"
     with scenarios {
   with_server_for_one(() => {
-    var silent = SlowClient.connect()
+    var silent = Client.connect()
     wait(2s)
     expect send("second", gray_dot) == busy
     wait(4s)
@@ -1014,7 +821,7 @@ test "a client that sends nothing loses its place in a full server after five se
 
 test "a pause ends the time that a new client has after a bad request" with scenarios {
   with_server(() => {
-    client = SlowClient.connect()
+    client = Client.connect()
     client.send("shrink 4x4 a=zoom:1x1\n")
     wait(3s)
     client.send([7])
