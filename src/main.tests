@@ -1,7 +1,5 @@
-// These tests run the real main on a simulated network and clock.
+// Starts the server on a simulated network and clock, for the tests in scenes/.
 import fake_net
-import net
-import tasks
 import server/scenarios { checkpoint, close, send_sigterm, wait, write_bytes }
 import ./client { Client, Finale, Habit, Progress, Reader, Scan, SmallBuffer, half_of_the_tile }
 import ./model { Job }
@@ -13,10 +11,36 @@ import ./replies {
 
 const arguments: [Str] = ["--listen", "127.0.0.1:8090"]
 
-fn with_server(scenario: fn()) { scenarios.run(main, settings: arguments, scenario) }
+// This runs the real `main`, which has no memory limit here, and so is never full.
+pub fn with_server(scenario: fn()) { scenarios.run(main, settings: arguments, scenario) }
+
+// To have a server that can fill up, this runs just `serve`. test/places.py tests how `main` counts
+// the places.
+pub fn with_places(place_count: Int, scenario: fn()) {
+  scenarios.run(() => run_serve(place_count), settings: arguments, scenario)
+}
+
+// This runs `serve` with one place, for a client that takes its replies by `Client.sip`.
+pub fn with_server_for_one_slow_reader(scenario: fn()) {
+  scenarios.run(() => {
+    with Net = SmallBuffer {} { run_serve(place_count: 1) }
+  }, settings: arguments, scenario)
+}
+
+fn run_serve(place_count: Int) -> u8 {
+  serve(cli.read<Options>("thumbnails").listen, place_count)
+  0
+}
 
 // Sends bytes on the named connection, which stays open, and returns what arrives within a second.
-fn send(connection: Str, bytes: [u8]) -> List<u8> { write_bytes(connection, bytes, 1s).bytes() }
+pub fn send(connection: Str, bytes: [u8]) -> List<u8> { write_bytes(connection, bytes, 1s).bytes() }
+
+// Returns what a new client is told, which then leaves.
+pub fn try_a_newcomer() -> List<u8> {
+  reply = send("newcomer", small_image)
+  close("newcomer")
+  reply
+}
 
 test "the dimensions are promised at the start" with scenarios {
   with_server(() => {
@@ -383,18 +407,9 @@ test "a shutdown resets a client rather than put an error inside its row" with s
   })
 }
 
-fn with_server_for_one(scenario: fn()) {
-  scenarios.run(() => serve_with(places: 1), settings: arguments, scenario)
-}
-
-fn serve_with(places: Int) -> u8 {
-  serve(cli.read<Options>("thumbnails").listen, places)
-  0
-}
-
 test "a public address gets as many places as a private one" with scenarios {
   address = fake_net.nth_address(each(1, 2))
-  scenarios.run(() => serve_with(places: 16), settings: arguments, () => {
+  with_places(16, () => {
     fake_net.at(address)
     var clients = List.filled_by(17, _ => Client.connect())
     for at, edit client in clients {
@@ -407,7 +422,7 @@ test "a public address gets as many places as a private one" with scenarios {
 }
 
 test "a slow scanner keeps its place in a full server while it gets rows" with scenarios {
-  with_server_for_one(() => {
+  with_places(1, () => {
     expect send("slow", "shrink 1x9 v=fit:1x9\n") == "ok v=1x9\n"
     for y in 0..8 {
       wait(50s)
@@ -418,7 +433,7 @@ test "a slow scanner keeps its place in a full server while it gets rows" with s
 }
 
 test "a slow scanner that gets no rows loses its place in a full server" with scenarios {
-  with_server_for_one(() => {
+  with_places(1, () => {
     expect send("slow", "shrink 1x9 v=fit:1x1\n") == "ok v=1x1\n"
     for _ in 0..3 {
       wait(50s)
@@ -544,7 +559,7 @@ test "a shutdown waits for a late reader whose image is done" with scenarios {
 
 test "a client that takes minutes to read a margin keeps its place in a full server"
     with scenarios {
-  with_server_for_one(() => {
+  with_places(1, () => {
     var client = Client.with_tall_margin()
     for turn in 1..=4 {
       wait(50s)
@@ -568,19 +583,6 @@ test "a client that never reads its margin is reset after a minute" with scenari
     expect client.read(0s) == :reset
     expect client.owed.starts_with(client.received)
   })
-}
-
-// Returns what a new client is told, which then leaves.
-fn try_a_newcomer() -> List<u8> {
-  reply = send("newcomer", small_image)
-  close("newcomer")
-  reply
-}
-
-fn with_server_for_one_slow_reader(scenario: fn()) {
-  scenarios.run(() => {
-    with Net = SmallBuffer {} { serve_with(places: 1) }
-  }, settings: arguments, scenario)
 }
 
 test "a slow reader keeps its place in a full server, during an image or after it"
@@ -678,7 +680,7 @@ test "a slow scanner that leaves its rows in the socket loses its place in a ful
 
 test "a client that's told busy can finish sending before it reads, and holds no place"
     with scenarios {
-  with_server_for_one(() => {
+  with_places(1, () => {
     expect send("first", "shrink 1x1 v=fit:1x1\n") == "ok v=1x1\n"
     var client = Client.connect()
     client.send("shrink 4000x300 a=fit:200x200\n")
@@ -694,11 +696,12 @@ test "a client that's told busy can finish sending before it reads, and holds no
   })
 }
 
-type Gap = Int where 100 <= it <= 1900  // in milliseconds
+type Gap = Int where 100 <= it <= 1900    // in milliseconds
+type Burst = Int where 1 <= it <= 30_000  // in bytes
 
 test "whatever a new client is refused for, it has eight seconds to finish sending" (
   gaps: [Gap; 3],
-  size: Sip,
+  size: Burst,
 ) with scenarios {
   long_line = "x".repeat(5000)
   (line, error) = each(
@@ -706,7 +709,7 @@ test "whatever a new client is refused for, it has eight seconds to finish sendi
     ("shrink 4000x3000 a=zoom:1x1\n", bad_mode),
     (long_line[..], line_too_long),
   )
-  with_server_for_one(() => {
+  with_places(1, () => {
     if error == busy {
       expect send("first", "shrink 1x1 v=fit:1x1\n") == "ok v=1x1\n"
     }
@@ -727,7 +730,7 @@ test "whatever a new client is refused for, it has eight seconds to finish sendi
 }
 
 test "a client that's told busy may pause, and is cut off after its eight seconds" with scenarios {
-  with_server_for_one(() => {
+  with_places(1, () => {
     expect send("first", "shrink 1x1 v=fit:1x1\n") == "ok v=1x1\n"
     client = Client.connect()
     wait(7900ms)
@@ -742,7 +745,7 @@ test "a client that's told busy may pause, and is cut off after its eight second
 }
 
 test "a shutdown doesn't wait for a client that's told busy" with scenarios {
-  with_server_for_one(() => {
+  with_places(1, () => {
     expect send("first", small_image) == small_reply
     var client = Client.connect()
     client.send("shrink 4000x3000 a=fit:1x1\n")
@@ -754,7 +757,7 @@ test "a shutdown doesn't wait for a client that's told busy" with scenarios {
 }
 
 test "a crowd that's told busy and stays doesn't keep a new client waiting" with scenarios {
-  with_server_for_one(() => {
+  with_places(1, () => {
     expect send("first", small_image) == small_reply
     var crowd = List.filled_by(100, _ => Client.connect())
     for edit client in crowd {
@@ -808,7 +811,7 @@ test "an empty line between images is refused" with scenarios {
 
 test "a client that sends nothing loses its place in a full server after five seconds"
     with scenarios {
-  with_server_for_one(() => {
+  with_places(1, () => {
     var silent = Client.connect()
     wait(2s)
     expect send("second", gray_dot) == busy
