@@ -1,7 +1,7 @@
 #!/usr/bin/env python3
 """Tries the built server on real sockets, with the largest requests and with many clients.
 
-Tests of behavior, races and failures are in src/main.tests.
+Tests of behavior, races and failures are in src/scenes/.
 """
 import select
 import socket
