@@ -18,7 +18,7 @@
 ## Other rules
 - A half is rounded up, both in a side's length and in a pixel's value.
 - A `fill` of an image that doesn't cover its box is cropped to the box's shape.
-- A `fill` crops to whole source pixels. If the margins can't be equal, the right or the bottom loses the odd one.
+- A `fill` crops to whole source pixels. If it can't crop both sides equally, the right or the bottom loses the odd one.
 - Samples are averaged and blended as they are, and not in linear light, so fine black and white stripes come out as 128 in 8 bits.
 - Without a background, a fully transparent area keeps the average of its hidden colors, with alpha 0.
 - An area that's so faint that its alpha rounds to 0 still takes its color from its visible pixels.

@@ -53,8 +53,8 @@ pub fn plan(source: Dimensions, mode: Mode, box: Dimensions) -> Plan {
     :fit => fitted(source, box)
     :fill => {
       // Nothing is enlarged, so a box that the image doesn't cover only gives its shape.
-      output = shrunk_to_fit(box, source)
-      centered(source, largest_of_shape(box, source), output)
+      picture = shrunk_to_fit(box, source)
+      centered(source, largest_of_shape(box, source), picture)
     }
     :pad => Plan { ..fitted(source, box), output: box }
   }
@@ -83,14 +83,15 @@ fn scaled(side: Side, numerator: Side, denominator: Side) -> Int {
   max((2 * side * numerator + denominator) / (2 * denominator), 1)
 }
 
-fn centered(source: Dimensions, crop: Dimensions, output: Dimensions) -> Plan {
+// The crop is the middle of the source, and the picture has no margins.
+fn centered(source: Dimensions, crop: Dimensions, picture: Dimensions) -> Plan {
   left = (source.width - crop.width) / 2
   top = (source.height - crop.height) / 2
   Plan {
     source,
-    across: Axis { start: left, length: crop.width, count: output.width },
-    down: Axis { start: top, length: crop.height, count: output.height },
-    output,
+    across: Axis { start: left, length: crop.width, count: picture.width },
+    down: Axis { start: top, length: crop.height, count: picture.height },
+    output: picture,
   }
 }
 

@@ -47,7 +47,7 @@ test "a pad has the box's dimensions, with the fit in its middle" {
   expect (dot.left_margin(), dot.top_margin()) == (499_999, 1)
 }
 
-test "when the margins can't be equal, the right or the bottom loses the odd pixel" {
+test "when a fill can't crop both sides equally, the right or the bottom loses the odd pixel" {
   expect plan(sized(5, 2), :fill, sized(1, 1)).across == Axis { start: 1, length: 2, count: 1 }
   expect plan(sized(2, 5), :fill, sized(1, 1)).down == Axis { start: 1, length: 2, count: 1 }
 }

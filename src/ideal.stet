@@ -49,7 +49,7 @@ pub spec fn alpha_at(row: [u8], format: Format, column: Int) -> Int {
   if format is :rgba8 | :rgba16 { sample_at(row, format, column, 3) } else { 65_535 }
 }
 
-// What is added up over the area under an output pixel.
+// What is added up over the area under a picture pixel.
 pub type Quantity = area | alpha | weighted(Color) | plain(Color)
 
 pub spec fn amount(row: [u8], format: Format, column: Int, quantity: Quantity) -> Int {
@@ -61,15 +61,15 @@ pub spec fn amount(row: [u8], format: Format, column: Int, quantity: Quantity) -
   }
 }
 
-// How much of a source pixel lies under an output pixel, along one axis. A source pixel is `count`
-// units long, and an output pixel is `length` units long.
-pub spec fn overlap(axis: Axis, output: Int, source: Int) -> Int {
-  from = max((source - axis.start) * axis.count, output * axis.length)
-  to = min((source - axis.start + 1) * axis.count, (output + 1) * axis.length)
+// How much of a source pixel lies under a picture pixel, along one axis. A source pixel is `count`
+// units long, and a picture pixel is `length` units long.
+pub spec fn overlap(axis: Axis, index: Int, source: Int) -> Int {
+  from = max((source - axis.start) * axis.count, index * axis.length)
+  to = min((source - axis.start + 1) * axis.count, (index + 1) * axis.length)
   max(to - from, 0)
 }
 
-// What a row's first `columns` pixels give to output column `x`.
+// What a row's first `columns` pixels give to picture column `x`.
 pub spec fn row_total(
   row: [u8],
   format: Format,
@@ -83,7 +83,7 @@ pub spec fn row_total(
     + overlap(across, x, columns - 1) * amount(row, format, columns - 1, quantity)
 }
 
-// What the source's first rows give to the output pixel at `x` and `y`.
+// What the source's first rows give to the picture pixel at `x` and `y`.
 pub spec fn total(
   rows: [List<u8>],
   format: Format,
@@ -99,7 +99,7 @@ pub spec fn total(
     )
 }
 
-// The average of the area under an output pixel.
+// The average of the area under a picture pixel.
 pub spec fn average(rows: [List<u8>], format: Format, plan: Plan, x: Int, y: Int) -> ExactPixel {
   ExactPixel {
     red: average_color(rows, format, plan, x, y, :red),
@@ -180,7 +180,7 @@ pub spec fn is_same_pixel(format: Format, a: [u8], a_column: Int, b: [u8], b_col
   }
 }
 
-// If every source pixel is `sample`, so is every output pixel, even if it's fully transparent.
+// If every source pixel is `sample`, so is every picture pixel, even if it's fully transparent.
 pub proof fn a_solid_color_stays(
   output: [u8],
   rows: [List<u8>],
@@ -258,7 +258,7 @@ pub spec fn differ_only_in_hidden_colors(
   }
 }
 
-// Whatever the hidden colors are changed to, every visible output pixel stays the same.
+// Whatever the hidden colors are changed to, every visible picture pixel stays the same.
 pub proof fn hidden_colors_never_show(
   a_output: [u8],
   a: [List<u8>],
@@ -283,7 +283,7 @@ pub proof fn hidden_colors_never_show(
   }
 }
 
-// Every source pixel that lies under that output pixel, even in part, is fully transparent.
+// Every source pixel that lies under that picture pixel, even in part, is fully transparent.
 pub spec fn is_transparent_under(
   rows: [List<u8>],
   format: Format,

@@ -9,7 +9,7 @@ pub const max_line_size = 4096
 const max_label_size = 32
 const max_versions = 32
 
-// The server keeps one row of sums for each version, so this bounds a request's memory.
+// The server keeps one row of totals for each version, so this bounds a request's memory.
 const max_total_width = 100_000
 
 // A label can't hold a space or a line break, so it can't upset the framing of a reply.

@@ -19,15 +19,15 @@ pub type Shrinker {
   pub readonly conversion: Conversion,
   pub readonly rows_taken: Position = 0,
   pub readonly rows_given: Position = 0,
-  sums: List<Totals>,  // what has arrived of the area under each pixel of the next output row
+  totals: List<Totals>,  // what has arrived of the area under each pixel of the next picture row
   pub readonly seen: History = proof_only([]),  // the source rows so far
 }
   claim @seen.size == @rows_taken and @rows_taken <= @plan.source.height
   claim if @rows_given < @plan.down.count {
-    all_hold_totals(@sums, @seen, @conversion.from, @plan, @rows_given)
+    all_hold_totals(@totals, @seen, @conversion.from, @plan, @rows_given)
   }
-  // One row of sums is all that's kept, however tall the image is.
-  claim @sums.size == @plan.across.count
+  // One row of totals is all that's kept, however tall the image is.
+  claim @totals.size == @plan.across.count
   // Exactly those rows have been given whose whole area has arrived.
   claim @rows_given * @plan.down.length <= reach(@plan.down, @rows_taken)
   claim reach(@plan.down, @rows_taken) < (@rows_given + 1) * @plan.down.length
@@ -36,18 +36,18 @@ pub type Shrinker {
   claim if @rows_taken == @plan.source.height { @rows_given == @plan.down.count }
 
 spec fn all_hold_totals(
-  sums: [Totals],
+  totals: [Totals],
   rows: [List<u8>],
   format: Format,
   plan: Plan,
   y: Int,
 ) -> Bool {
-  sums.size == plan.across.count
-    and every x in 0..sums.size { holds_totals(sums[x], rows, format, plan, x, y) }
+  totals.size == plan.across.count
+    and every x in 0..totals.size { holds_totals(totals[x], rows, format, plan, x, y) }
 }
 
 spec fn holds_totals(
-  sums: Totals,
+  totals: Totals,
   rows: [List<u8>],
   format: Format,
   plan: Plan,
@@ -55,8 +55,8 @@ spec fn holds_totals(
   y: Int,
 ) -> Bool {
   every quantity: Quantity {
-    if sums.keeps(quantity) {
-      sums.get(quantity) == total(rows, format, plan, x, y, quantity)
+    if totals.keeps(quantity) {
+      totals.get(quantity) == total(rows, format, plan, x, y, quantity)
     }
   }
 }
@@ -72,11 +72,11 @@ pub fn Shrinker.new(plan: Plan, conversion: Conversion) -> Shrinker {
   claim result.plan == plan and result.conversion == conversion
   claim result.rows_taken == 0 and result.rows_given == 0
 
-  Shrinker { plan, conversion, sums: List.filled(plan.across.count, Totals()) }
+  Shrinker { plan, conversion, totals: List.filled(plan.across.count, Totals()) }
 }
 
-// Takes the next source row, and returns the output row that it finishes, if there is one. It can't
-// finish two, because nothing is enlarged.
+// Takes the next source row, and returns the picture row that it finishes, if there is one. It
+// can't finish two, because nothing is enlarged.
 pub fn Shrinker.add_row(edit self, row: [u8]) -> Row? {
   require row.size == @plan.source.width * @conversion.from.pixel_size,
     @rows_taken < @plan.source.height
@@ -104,24 +104,24 @@ pub fn Shrinker.add_row(edit self, row: [u8]) -> Row? {
     return none
   }
 
-  // How far it is from the top of this source row to the bottom of the output row.
+  // How far it is from the top of this source row to the bottom of the picture row.
   remaining = (y + 1) * down.length - in_crop * down.count
 
   // That gives the share of this row that the definition asks for.
   prove overlap(down, y, earlier.size) == min(remaining, down.count)
   if remaining > down.count {
-    continue_row(edit @sums, row, @conversion.from, @plan, y, earlier)
+    continue_row(edit @totals, row, @conversion.from, @plan, y, earlier)
     return none
   }
 
-  bytes = finish_row(edit @sums, row, @conversion, @plan, y, remaining, earlier)
+  bytes = finish_row(edit @totals, row, @conversion, @plan, y, remaining, earlier)
   @rows_given += 1
   Row { index: y, bytes }
 }
 
-// Adds a source row that lies wholly under output row `y`.
+// Adds a source row that lies wholly under picture row `y`.
 simd fn continue_row(
-  edit sums: [Totals],
+  edit totals: [Totals],
   row: [u8],
   format: Format,
   plan: Plan,
@@ -129,26 +129,26 @@ simd fn continue_row(
   earlier: History,
 ) {
   proved require row.size == plan.source.width * bytes_per_pixel(format),
-    all_hold_totals(sums, earlier, format, plan, y)
+    all_hold_totals(totals, earlier, format, plan, y)
   proved require overlap(plan.down, y, earlier.size) == plan.down.count
   claim never panics
-  claim all_hold_totals(sums, earlier + [row], format, plan, y)
+  claim all_hold_totals(totals, earlier + [row], format, plan, y)
 
-  for x in 0..sums.size {
+  for x in 0..totals.size {
     invariant every done in 0..x {
-      holds_totals(sums[done], earlier + [row], format, plan, done, y)
+      holds_totals(totals[done], earlier + [row], format, plan, done, y)
     }
 
     under = sums_under(row, format, plan, x)
-    proof adding_a_strip(sums[x], under, plan.down.count, earlier, row, format, plan, x, y)
-    sums[x].add(under, plan.down.count)
+    proof adding_a_strip(totals[x], under, plan.down.count, earlier, row, format, plan, x, y)
+    totals[x].add(under, plan.down.count)
   }
 }
 
-// Returns output row `y`, which ends `share` units into this source row. The rest of the source row
-// begins the next output row's sums.
+// Returns picture row `y`, which ends `share` units into this source row. The rest of the source
+// row begins the next picture row's totals.
 simd fn finish_row(
-  edit sums: [Totals],
+  edit totals: [Totals],
   row: [u8],
   conversion: Conversion,
   plan: Plan,
@@ -157,14 +157,14 @@ simd fn finish_row(
   earlier: History,
 ) -> List<u8> {
   proved require row.size == plan.source.width * bytes_per_pixel(conversion.from),
-    all_hold_totals(sums, earlier, conversion.from, plan, y)
+    all_hold_totals(totals, earlier, conversion.from, plan, y)
   proved require share
     == (y + 1) * plan.down.length - (earlier.size - plan.down.start) * plan.down.count
   proved require share <= plan.down.count
   claim never panics
-  claim result.size == sums.size * bytes_per_pixel(conversion.to)
+  claim result.size == totals.size * bytes_per_pixel(conversion.to)
     and is_ideal_row(result, earlier + [row], conversion, plan, y)
-  claim all_hold_totals(sums, earlier + [row], conversion.from, plan, y + 1)
+  claim all_hold_totals(totals, earlier + [row], conversion.from, plan, y + 1)
 
   format = conversion.from
   rest = plan.down.count - share
@@ -172,24 +172,24 @@ simd fn finish_row(
     and overlap(plan.down, y + 1, earlier.size) == rest
   prove covered(plan.down, y, earlier.size + 1) == plan.down.length
   var bytes = List<u8>()
-  bytes.reserve(sums.size * conversion.to.pixel_size)
-  for x in 0..sums.size {
+  bytes.reserve(totals.size * conversion.to.pixel_size)
+  for x in 0..totals.size {
     invariant bytes.size == x * bytes_per_pixel(conversion.to)
     invariant every done in 0..x {
       is_ideal_pixel(bytes, earlier + [row], conversion, plan, done, y)
     }
 
     invariant every done in 0..x {
-      holds_totals(sums[done], earlier + [row], format, plan, done, y + 1)
+      holds_totals(totals[done], earlier + [row], format, plan, done, y + 1)
     }
 
-    invariant every later in x..sums.size {
-      holds_totals(sums[later], earlier, format, plan, later, y)
+    invariant every later in x..totals.size {
+      holds_totals(totals[later], earlier, format, plan, later, y)
     }
 
     under = sums_under(row, format, plan, x)
-    proof adding_a_strip(sums[x], under, share, earlier, row, format, plan, x, y)
-    var finished = copy sums[x]
+    proof adding_a_strip(totals[x], under, share, earlier, row, format, plan, x, y)
+    var finished = copy totals[x]
     finished.add(under, share)
     prove holds_totals(finished, earlier + [row], format, plan, x, y)
     finished.pixel(conversion).append_to(conversion.to, edit bytes)
@@ -199,7 +199,7 @@ simd fn finish_row(
     proof a_new_row_is_empty(earlier, format, plan, x, y + 1)
     proof adding_a_strip(next, under, rest, earlier, row, format, plan, x, y + 1)
     if rest > 0 { next.add(under, rest) }
-    sums[x] = next
+    totals[x] = next
   }
 
   bytes

@@ -10,14 +10,14 @@ fn plan_for(image: Image, mode: Mode, width: Int, height: Int, format: Format = 
 }
 
 fn shrink(image: Image, plan: Plan, conversion: Conversion = plain) -> Image {
-  var shrinker = Shrinker(plan, conversion), output = Image()
+  var shrinker = Shrinker(plan, conversion), picture = Image()
   for row in image {
     finished = shrinker.add_row(row) else continue
-    expect finished.index == output.size
-    output.push(finished.bytes)
+    expect finished.index == picture.size
+    picture.push(finished.bytes)
   }
 
-  output
+  picture
 }
 
 fn grays(rows: List<List<u8>>) -> Image {

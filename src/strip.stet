@@ -1,6 +1,6 @@
-// Adds up a strip: the part of one source row that lies under one output column.
+// Adds up a strip: the part of one source row that lies under one picture column.
 //
-// Along an axis, a source pixel is `count` units long and an output pixel is `length` units long.
+// Along an axis, a source pixel is `count` units long and a picture pixel is `length` units long.
 // Every edge then falls on a whole unit, so nothing is rounded before the final average.
 part proofs/strip
 
@@ -60,24 +60,24 @@ pub spec fn holds_row_totals(sums: Sums, row: [u8], format: Format, plan: Plan, 
   }
 }
 
-// The source pixels in which an output pixel begins and ends, and how many units of each it covers.
+// The source pixels in which a picture pixel begins and ends, and how many units of each it covers.
 data Edges { first: Position, first_share: Side, last: Position, last_share: Position }
 
-spec fn are_edges(edges: Edges, axis: Axis, output: Int) -> Bool {
+spec fn are_edges(edges: Edges, axis: Axis, index: Int) -> Bool {
   edges.first < edges.last
     and edges.first_share <= axis.count
     and edges.last_share < axis.count
-    and (edges.first + 1 - axis.start) * axis.count - edges.first_share == output * axis.length
-    and (edges.last - axis.start) * axis.count + edges.last_share == (output + 1) * axis.length
+    and (edges.first + 1 - axis.start) * axis.count - edges.first_share == index * axis.length
+    and (edges.last - axis.start) * axis.count + edges.last_share == (index + 1) * axis.length
 }
 
-fn edges_of(axis: Axis, output: Position) -> Edges {
-  proved require output < axis.count
+fn edges_of(axis: Axis, index: Position) -> Edges {
+  proved require index < axis.count
   claim never panics
-  claim are_edges(result, axis, output)
+  claim are_edges(result, axis, index)
   claim result.last + min(result.last_share, 1) <= axis.start + axis.length
 
-  from = output * axis.length
+  from = index * axis.length
   to = from + axis.length
   Edges {
     first: axis.start + from / axis.count,

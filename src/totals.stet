@@ -1,4 +1,4 @@
-// Adds up the strips under an output pixel, and works out that pixel.
+// Adds up the strips under a picture pixel, and works out that pixel.
 part proofs/totals
 
 import ./formats { Background, Conversion, Format, full }
@@ -16,7 +16,7 @@ type Area = Int where 0 <= it <= max_area
 type AlphaTotal = Int where 0 <= it <= full * max_area
 type ColorTotal = i128 where 0 <= it < 1 << 72
 
-// Exact totals over some area. One is kept for each output column, so it has to be small.
+// Exact totals over some area. One is kept for each picture column, so it has to be small.
 pub type Totals {
   pub readonly area: Area = 0,
   pub readonly alpha: AlphaTotal = 0,

@@ -113,12 +113,21 @@ proof fn equals_combine_alike(a: Fraction, b: Fraction, c: Fraction, d: Fraction
   claim a.times(c).equals(b.times(d)) and a.plus(c).equals(b.plus(d))
 }
 
+spec fn ExactPixel.has_positive_denominators(self) -> Bool {
+  @red.denominator > 0
+    and @green.denominator > 0
+    and @blue.denominator > 0
+    and @alpha.denominator > 0
+}
+
+// A color with no alpha counts for nothing in the blend. Its denominators still end up in the
+// blend's, and a fraction only `equals` another if those are positive.
 pub proof fn only_the_background_shows(
   pixel: ExactPixel,
   conversion: Conversion,
   background: Background,
 ) {
-  require pixel.equals(pixel),
+  require pixel.has_positive_denominators(),
     pixel.alpha.numerator == 0,
     background_of(conversion) == some(background)
   claim converted(pixel, conversion).equals(background_in(background, conversion.to))

@@ -2,14 +2,14 @@ part of shrinker
 
 // The lemmas that tie the shrinker's arithmetic to the overlaps in ideal.stet.
 
-// How much of an output pixel the first `pixels` source pixels cover, along one axis.
-spec fn covered(axis: Axis, output: Int, pixels: Int) -> Int {
-  min(max((pixels - axis.start) * axis.count - output * axis.length, 0), axis.length)
+// How much of a picture pixel the first `pixels` source pixels cover, along one axis.
+spec fn covered(axis: Axis, index: Int, pixels: Int) -> Int {
+  min(max((pixels - axis.start) * axis.count - index * axis.length, 0), axis.length)
 }
 
-proof fn overlaps_add_up(axis: Axis, output: Int, source: Int) {
-  claim covered(axis, output, source + 1)
-    == covered(axis, output, source) + overlap(axis, output, source)
+proof fn overlaps_add_up(axis: Axis, index: Int, source: Int) {
+  claim covered(axis, index, source + 1)
+    == covered(axis, index, source) + overlap(axis, index, source)
 }
 
 proof fn row_area(row: [u8], format: Format, columns: Int, across: Axis, x: Int) {
@@ -33,9 +33,9 @@ proof fn total_area(rows: [List<u8>], format: Format, plan: Plan, x: Int, y: Int
   }
 }
 
-// Adding a row's share of its strip brings a pixel's sums up to date, and they stay small enough.
+// Adding a row's share of its strip brings a pixel's totals up to date, and they stay small enough.
 proof fn adding_a_strip(
-  sums: Totals,
+  totals: Totals,
   under: Sums,
   share: Int,
   earlier: [List<u8>],
@@ -46,18 +46,18 @@ proof fn adding_a_strip(
   y: Int,
 ) {
   require 0 <= x < plan.across.count, y >= 0, share == overlap(plan.down, y, earlier.size)
-  require holds_totals(sums, earlier, format, plan, x, y),
+  require holds_totals(totals, earlier, format, plan, x, y),
     holds_row_totals(under, row, format, plan, x)
   claim every quantity: Quantity {
-    if sums.keeps(quantity) {
-      sums.get(quantity) + share * under.get(quantity)
+    if totals.keeps(quantity) {
+      totals.get(quantity) + share * under.get(quantity)
         == total(earlier + [row], format, plan, x, y, quantity)
     }
   }
 
-  claim sums.area + under.area * share
+  claim totals.area + under.area * share
     == plan.across.length * covered(plan.down, y, earlier.size + 1)
-  claim sums.area + under.area * share <= max_side * max_side
+  claim totals.area + under.area * share <= max_side * max_side
 
   total_area(earlier + [row], format, plan, x, y)
 }

@@ -12,10 +12,10 @@ spec fn run_total(row: [u8], format: Format, from: Int, to: Int, quantity: Quant
   }
 }
 
-// An output pixel covers the end of one source pixel, some whole ones, and the start of another.
-proof fn overlap_in_pieces(axis: Axis, output: Int, source: Int, edges: Edges) {
-  require are_edges(edges, axis, output)
-  claim overlap(axis, output, source)
+// A picture pixel covers the end of one source pixel, some whole ones, and the start of another.
+proof fn overlap_in_pieces(axis: Axis, index: Int, source: Int, edges: Edges) {
+  require are_edges(edges, axis, index)
+  claim overlap(axis, index, source)
     == if source == edges.first {
       edges.first_share
     } else if source == edges.last {
