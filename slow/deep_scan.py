@@ -3,23 +3,16 @@
 
     PROGRAM=tmp/thumbnails PORT=9000 slow/deep_scan.py
 """
-import os
 import socket
-import subprocess
+import sys
+from pathlib import Path
 
-PORT = int(os.environ["PORT"])
+sys.path.insert(0, str(Path(__file__).resolve().parents[1] / "test"))
+from common import connect, read_to_end, running_server, send_rows
 
-command = [os.environ["PROGRAM"], "--listen", f"127.0.0.1:{PORT}"]
-with subprocess.Popen(command, stdout=subprocess.PIPE) as server:
-    try:
-        assert server.stdout.readline().startswith(b"listening on ")
-        with socket.create_connection(("127.0.0.1", PORT), timeout=60) as connection:
-            connection.sendall(b"shrink 50000x50000:rgba16 a=fit:1x1,as=gray16,on=000000\n")
-            row = b"\xff" * 8 * 50_000
-            for _ in range(50_000):
-                connection.sendall(row)
-            connection.shutdown(socket.SHUT_WR)
-            reply = connection.makefile("rb").read()
-            assert reply == b"ok a=1x1\nrow a 0 2\n\xff\xffdone\n", reply
-    finally:
-        server.terminate()
+with running_server(), connect() as connection:
+    connection.sendall(b"shrink 50000x50000:rgba16 a=fit:1x1,as=gray16,on=000000\n")
+    send_rows(connection, b"\xff" * 8 * 50_000, 50_000)
+    connection.shutdown(socket.SHUT_WR)
+    reply = read_to_end(connection)
+    assert reply == b"ok a=1x1\nrow a 0 2\n\xff\xffdone\n", reply

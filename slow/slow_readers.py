@@ -5,47 +5,29 @@ Each has a server of its own, on the ports from PORT up.
 
     PROGRAM=tmp/thumbnails PORT=9000 slow/slow_readers.py
 """
-import os
 import socket
-import subprocess
+import sys
 import time
 from concurrent.futures import ThreadPoolExecutor
 from contextlib import contextmanager
 from itertools import count
+from pathlib import Path
 
-PORTS = count(int(os.environ["PORT"]))
-COLOR = bytes([16, 32, 48, 255])
+sys.path.insert(0, str(Path(__file__).resolve().parents[1] / "test"))
+from common import BUSY, COLOR, PORT, connect, read_to_end, running_server, send_solid, solid_reply
+
+PORTS = count(PORT)
 SMALL_IMAGE = b"shrink 1x1 a=fit:1x1\n" + COLOR
-BUSY = b"error busy the server is full, so try again later\n"
 TIMED_OUT = b"error timed_out nothing arrived for too long\n"
-
-
-def solid_reply(width, height):
-    rows = (f"row a {y} {4 * width}\n".encode() + COLOR * width for y in range(height))
-    return f"ok a={width}x{height}\n".encode() + b"".join(rows) + b"done\n"
 
 
 @contextmanager
 def client_of_a_new_server(is_full, has_small_buffer):
     port = next(PORTS)
-    command = [os.environ["PROGRAM"], "--listen", f"127.0.0.1:{port}"]
-    settings = os.environ | ({"STET_MEMORY": "64M"} if is_full else {})
-    with subprocess.Popen(command, stdout=subprocess.PIPE, env=settings) as server:
-        try:
-            assert server.stdout.readline().startswith(b"listening on ")
-            with socket.socket() as connection:
-                if has_small_buffer:
-                    connection.setsockopt(socket.SOL_SOCKET, socket.SO_RCVBUF, 4096)
-                connection.settimeout(90)
-                connection.connect(("127.0.0.1", port))
-                yield connection
-        finally:
-            server.terminate()
-
-
-def read_to_end(connection):
-    with connection.makefile("rb") as replies:
-        return replies.read()
+    settings = {"STET_MEMORY": "64M"} if is_full else {}
+    with running_server(port, **settings):
+        with connect(port=port, has_small_buffer=has_small_buffer, timeout=90) as connection:
+            yield connection
 
 
 def read_slowly(connection, pace, seconds, is_full):
@@ -55,7 +37,7 @@ def read_slowly(connection, pace, seconds, is_full):
         replies += connection.recv(pace)
         time.sleep(1)
         if is_full and second % 10 == 0:
-            with socket.create_connection(connection.getpeername(), timeout=10) as other:
+            with connect(port=connection.getpeername()[1], timeout=10) as other:
                 other.sendall(SMALL_IMAGE)
                 assert other.recv(100) == BUSY, f"it lost its place at {second} s"
     return replies
@@ -64,8 +46,7 @@ def read_slowly(connection, pace, seconds, is_full):
 def a_slow_reader_gets_everything(size, rows_first, pace, seconds, is_full, has_small_buffer, total):
     width, height = size
     with client_of_a_new_server(is_full, has_small_buffer) as connection:
-        connection.sendall(f"shrink {width}x{height} a=fit:1000x1000\n".encode())
-        connection.sendall(COLOR * width * rows_first)
+        send_solid(connection, width, height, "a=fit:1000x1000", rows_first)
         replies = read_slowly(connection, pace, seconds, is_full)
         connection.sendall(COLOR * width * (height - rows_first) + SMALL_IMAGE)
         connection.shutdown(socket.SHUT_WR)

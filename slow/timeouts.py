@@ -3,30 +3,22 @@
 
     PROGRAM=tmp/thumbnails PORT=9000 slow/timeouts.py
 """
-import os
 import select
 import socket
-import subprocess
+import sys
 import time
 from concurrent.futures import ThreadPoolExecutor
 from contextlib import suppress
+from pathlib import Path
 
-PORT = int(os.environ["PORT"])
-COLOR = bytes([16, 32, 48, 255])
+sys.path.insert(0, str(Path(__file__).resolve().parents[1] / "test"))
+from common import COLOR, connect, read_to_end, running_server, solid_reply
 
 
 def request(line):
-    connection = socket.socket()
-    connection.setsockopt(socket.SOL_SOCKET, socket.SO_RCVBUF, 4096)
-    connection.settimeout(90)
-    connection.connect(("127.0.0.1", PORT))
+    connection = connect(has_small_buffer=True, timeout=90)
     connection.sendall(line)
     return connection
-
-
-def solid_reply(width, height):
-    rows = (f"row a {y} {4 * width}\n".encode() + COLOR * width for y in range(height))
-    return f"ok a={width}x{height}\n".encode() + b"".join(rows) + b"done\n"
 
 
 def a_client_that_is_owed_over_4_mib_and_never_reads_is_reset():
@@ -51,7 +43,7 @@ def a_long_scan_is_read_only_at_its_end():
             time.sleep(50)
             connection.sendall(COLOR * 1000)
         connection.shutdown(socket.SHUT_WR)
-        assert connection.makefile("rb").read() == solid_reply(1000, 1000)
+        assert read_to_end(connection) == solid_reply(1000, 1000)
 
 
 def a_client_that_takes_little_at_a_time_is_not_reset():
@@ -62,18 +54,13 @@ def a_client_that_takes_little_at_a_time_is_not_reset():
         for _ in range(30):
             time.sleep(5)
             reply += connection.recv(4096)
-        assert reply + connection.makefile("rb").read() == solid_reply(1000, 1000)
+        assert reply + read_to_end(connection) == solid_reply(1000, 1000)
 
 
-command = [os.environ["PROGRAM"], "--listen", f"127.0.0.1:{PORT}"]
-with subprocess.Popen(command, stdout=subprocess.PIPE) as server, ThreadPoolExecutor(3) as pool:
-    try:
-        assert server.stdout.readline().startswith(b"listening on ")
-        for client in [
-            pool.submit(a_client_that_is_owed_over_4_mib_and_never_reads_is_reset),
-            pool.submit(a_long_scan_is_read_only_at_its_end),
-            pool.submit(a_client_that_takes_little_at_a_time_is_not_reset),
-        ]:
-            client.result()
-    finally:
-        server.terminate()
+with running_server(), ThreadPoolExecutor(3) as pool:
+    for client in [
+        pool.submit(a_client_that_is_owed_over_4_mib_and_never_reads_is_reset),
+        pool.submit(a_long_scan_is_read_only_at_its_end),
+        pool.submit(a_client_that_takes_little_at_a_time_is_not_reset),
+    ]:
+        client.result()

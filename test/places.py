@@ -1,7 +1,5 @@
 #!/usr/bin/env python3
 """Tries who gets a place in the built server, and what becomes of those who don't."""
-import os
-import subprocess
 import time
 from concurrent.futures import ThreadPoolExecutor
 from contextlib import ExitStack, suppress
@@ -9,8 +7,8 @@ from itertools import product
 from threading import Barrier
 
 from common import (
-    BUSY, COLOR, COMMAND, connect, expect_reply, finish_the_largest_request, is_admitted,
-    read_to_end, running_server, send_rows,
+    BUSY, COLOR, PORT, connect, expect_reply, finish_the_largest_request, is_admitted, listen_at,
+    read_to_end, refuses_to_start, running_server, send_rows,
 )
 
 
@@ -98,9 +96,8 @@ def those_that_fit_get_in_and_finish(clients, places, height):
         list(pool.map(send_and_read_late, admitted))
 
 
-def refuses_to_start(**settings):
-    ending = subprocess.run(COMMAND, env=os.environ | settings, capture_output=True, timeout=10)
-    return ending.returncode == 1 and ending.stdout == b"" and b"48 MB" in ending.stderr
+def has_too_little_memory(**settings):
+    return refuses_to_start(listen_at(PORT), 1, b"48 MB", **settings)
 
 
 def count_places(addresses, **settings):
@@ -114,7 +111,7 @@ def memory_alone_decides_how_many_get_in():
         settings = {"STET_MEMORY": str(size), "STET_CORES": str(cores)}
         places = size // 2 // (24 << 20)
         if places == 0:
-            assert refuses_to_start(**settings), settings
+            assert has_too_little_memory(**settings), settings
         else:
             clients = places + 20
             origins = [(own_addresses(count) * clients)[:clients] for count in [1, 3, clients]]
@@ -124,7 +121,7 @@ def memory_alone_decides_how_many_get_in():
 
 def a_server_needs_48_mb():
     for memory in ["16M", "24M", "47M"]:
-        assert refuses_to_start(STET_MEMORY=memory), memory
+        assert has_too_little_memory(STET_MEMORY=memory), memory
 
     with running_server(STET_MEMORY="48M"):
         those_that_fit_get_in_and_finish(clients=40, places=1, height=16)

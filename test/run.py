@@ -5,24 +5,15 @@ Tests of behavior, races and failures are in src/scenes/.
 """
 import select
 import socket
-import subprocess
 import time
 from concurrent.futures import ThreadPoolExecutor
 from contextlib import ExitStack, suppress
 from threading import Barrier
 
 from common import (
-    COLOR, COMMAND, PORT, connect, expect_reply, finish_the_largest_request, is_admitted,
-    read_to_end, running_server, send_rows,
+    COLOR, PORT, connect, expect_reply, finish_the_largest_request, is_admitted, listen_at,
+    read_to_end, refuses_to_start, running_server, send_rows, send_solid, solid_reply, solid_rows,
 )
-
-
-def connect_with_small_buffer():
-    connection = socket.socket()
-    connection.setsockopt(socket.SOL_SOCKET, socket.SO_RCVBUF, 4096)
-    connection.settimeout(60)
-    connection.connect(("127.0.0.1", PORT))
-    return connection
 
 
 def has_input(connection):
@@ -105,19 +96,6 @@ def an_image_that_ends_in_the_middle_of_a_large_row():
         assert replies.read() == b"ok v=1x1\nerror truncated the image ended before its last row\n"
 
 
-def solid_rows(label, width, ys):
-    return b"".join(f"row {label} {y} {4 * width}\n".encode() + COLOR * width for y in ys)
-
-
-def solid_reply(width, height):
-    return f"ok a={width}x{height}\n".encode() + solid_rows("a", width, range(height)) + b"done\n"
-
-
-def send_solid(connection, width, height, sizes, rows=None):
-    connection.sendall(f"shrink {width}x{height} {sizes}\n".encode())
-    send_rows(connection, COLOR * width, rows or height)
-
-
 def a_client_sends_its_whole_image_before_it_reads():
     with connect() as connection:
         send_solid(connection, 4000, 3000, "a=fit:400x400")
@@ -164,7 +142,7 @@ def a_late_reader_gets_the_same_bytes_as_one_that_keeps_up():
 
 
 def a_late_reader_with_a_small_buffer_closes_its_sending_side():
-    with connect_with_small_buffer() as connection:
+    with connect(has_small_buffer=True) as connection:
         send_solid(connection, 6000, 6000, "a=fit:1000x1000")
         connection.shutdown(socket.SHUT_WR)
         reply = read_to_end(connection)
@@ -307,7 +285,7 @@ def a_full_server_holds_the_largest_16_bit_requests_with_full_outboxes():
     owed = b"ok a=100000x16\n" + rows + b"done\n"
     all_have_sent = Barrier(8)
     with ExitStack() as stack, ThreadPoolExecutor(16) as pool:
-        clients = [stack.enter_context(connect_with_small_buffer()) for _ in range(8)]
+        clients = [stack.enter_context(connect(has_small_buffer=True)) for _ in range(8)]
         list(pool.map(send_and_read_late, clients))
 
 
@@ -327,7 +305,7 @@ def a_full_server_holds_the_largest_pads_with_full_outboxes():
     owed = b"ok a=100000x10\n" + rows + b"done\n"
     all_have_sent = Barrier(8)
     with ExitStack() as stack, ThreadPoolExecutor(16) as pool:
-        clients = [stack.enter_context(connect_with_small_buffer()) for _ in range(8)]
+        clients = [stack.enter_context(connect(has_small_buffer=True)) for _ in range(8)]
         list(pool.map(send_and_read_late, clients))
 
 
@@ -415,7 +393,7 @@ def is_told_while_behind_and_still_sending(server):
             connection.sendall(COLOR)
             time.sleep(0.01)
 
-    with connect_with_small_buffer() as connection, ThreadPoolExecutor() as pool:
+    with connect(has_small_buffer=True) as connection, ThreadPoolExecutor() as pool:
         send_solid(connection, 1000, 1000, "a=fit:1000x1000", rows=10)
         expect_reply(connection, b"ok a=1000x1000\n")
         pool.submit(trickle, connection)
@@ -450,15 +428,10 @@ def a_pause_ends_the_time_that_a_new_client_has_after_a_bad_request():
 
 
 def a_server_that_cannot_listen_says_why():
-    def expect_failure(command, code, reason):
-        ending = subprocess.run(command, capture_output=True, timeout=10)
-        assert (ending.returncode, ending.stdout) == (code, b"") and reason in ending.stderr, ending
-
-    program = COMMAND[0]
-    expect_failure([program], 2, b"--listen is needed")
-    expect_failure([program, "--listen", "nonsense"], 2, b"--listen has to be HOST:PORT")
+    assert refuses_to_start([], 2, b"--listen is needed")
+    assert refuses_to_start(["--listen", "nonsense"], 2, b"--listen has to be HOST:PORT")
     with socket.create_server(("127.0.0.1", PORT)):
-        expect_failure(COMMAND, 1, b"already in use")
+        assert refuses_to_start(listen_at(PORT), 1, b"already in use")
 
 
 a_server_that_cannot_listen_says_why()
