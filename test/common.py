@@ -75,18 +75,3 @@ def solid_rows(label, width, ys):
 
 def solid_reply(width, height):
     return f"ok a={width}x{height}\n".encode() + solid_rows("a", width, range(height)) + b"done\n"
-
-
-def is_admitted(connection, height=1):
-    connection.sendall(b"shrink 1000000x%d:rgba16 a=fill:100000x%d\n" % (height, height))
-    with connection.makefile("rb") as replies:
-        line = replies.readline()
-        if line == b"ok a=100000x%d\n" % height:
-            return True
-        assert line + replies.read() == BUSY, line
-        return False
-
-
-def finish_the_largest_request(connection):
-    connection.sendall(b"RRGGBBAA" * 1_000_000)
-    expect_reply(connection, b"row a 0 800000\n" + b"RRGGBBAA" * 100_000 + b"done\n")

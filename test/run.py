@@ -1,18 +1,17 @@
 #!/usr/bin/env python3
 """Tries the built server on real sockets, with the largest requests and with many clients.
 
-Tests of behavior, races and failures are in src/scenes/.
+Tests of full servers are in places.py. Tests of behavior, races and failures are in src/scenes/.
 """
 import select
 import socket
 import time
 from concurrent.futures import ThreadPoolExecutor
 from contextlib import ExitStack, suppress
-from threading import Barrier
 
 from common import (
-    COLOR, PORT, connect, expect_reply, finish_the_largest_request, is_admitted, listen_at,
-    read_to_end, refuses_to_start, running_server, send_rows, send_solid, solid_reply, solid_rows,
+    COLOR, PORT, connect, expect_reply, listen_at, read_to_end, refuses_to_start, running_server,
+    send_rows, send_solid, solid_reply, solid_rows,
 )
 
 
@@ -238,77 +237,6 @@ def a_heavy_row_does_not_hold_up_another_client():
     assert any(longest_wait_beside_a_heavy_row() < 1 / 3 for _ in range(30))
 
 
-def a_full_server_says_busy_and_serves_those_it_let_in():
-    with ExitStack() as stack, ThreadPoolExecutor(8) as pool:
-        clients = (stack.enter_context(connect()) for _ in range(12))
-        admitted = [client for client in clients if is_admitted(client)]
-
-        # Each has 24 MB out of half of the 384.
-        assert len(admitted) == 8, len(admitted)
-        list(pool.map(finish_the_largest_request, admitted))
-
-    # There's room again once the server has seen them leave.
-    for _ in range(100):
-        with connect() as client:
-            if is_admitted(client):
-                return finish_the_largest_request(client)
-        time.sleep(0.1)
-    raise AssertionError("the server stayed full")
-
-
-def a_full_server_holds_the_replies_of_the_largest_requests():
-    def send_and_read_late(connection):
-        send_solid(connection, 1_000_000, 10, "a=fill:100000x10")
-        all_have_sent.wait(60)
-        with connection.makefile("rb") as replies:
-            assert replies.read(len(owed)) == owed
-
-    owed = solid_reply(100_000, 10)
-    all_have_sent = Barrier(8)
-    with ExitStack() as stack, ThreadPoolExecutor(8) as pool:
-        list(pool.map(send_and_read_late, [stack.enter_context(connect()) for _ in range(8)]))
-
-
-def a_full_server_holds_the_largest_16_bit_requests_with_full_outboxes():
-    def send_and_read_late(connection):
-        connection.sendall(b"shrink 1000000x16:rgba16 a=fill:100000x16\n")
-        send_rows(connection, row, 5)  # Their replies are within the 4 MiB.
-        all_have_sent.wait(60)
-        sending = pool.submit(send_rows, connection, row, 11)
-        time.sleep(2)  # The outboxes fill up.
-        with connection.makefile("rb") as replies:
-            assert replies.read(len(owed)) == owed
-        sending.result()
-
-    row = b"RRGGBBAA" * 1_000_000
-    rows = b"".join(b"row a %d 800000\n" % y + row[:800_000] for y in range(16))
-    owed = b"ok a=100000x16\n" + rows + b"done\n"
-    all_have_sent = Barrier(8)
-    with ExitStack() as stack, ThreadPoolExecutor(16) as pool:
-        clients = [stack.enter_context(connect(has_small_buffer=True)) for _ in range(8)]
-        list(pool.map(send_and_read_late, clients))
-
-
-def a_full_server_holds_the_largest_pads_with_full_outboxes():
-    def send_and_read_late(connection):
-        connection.sendall(b"shrink 1000000x101:rgba16 a=pad:100000x10\n")  # The fit is 99010x10.
-        send_rows(connection, row, 51)  # Their replies are within the 4 MiB.
-        all_have_sent.wait(60)
-        sending = pool.submit(send_rows, connection, row, 50)
-        time.sleep(4)  # The outboxes fill up.
-        with connection.makefile("rb") as replies:
-            assert replies.read(len(owed)) == owed
-        sending.result()
-
-    row = b"RRGGBBAA" * 1_000_000
-    rows = b"".join(b"row a %d 800000\n" % y + row[:800_000] for y in range(10))
-    owed = b"ok a=100000x10\n" + rows + b"done\n"
-    all_have_sent = Barrier(8)
-    with ExitStack() as stack, ThreadPoolExecutor(16) as pool:
-        clients = [stack.enter_context(connect(has_small_buffer=True)) for _ in range(8)]
-        list(pool.map(send_and_read_late, clients))
-
-
 SHUTTING_DOWN = b"error shutting_down the server is stopping, so try again later\n"
 
 
@@ -462,18 +390,6 @@ with running_server():
 with running_server(STET_CORES="1"):
     a_client_that_never_makes_the_server_wait_gets_its_row()
     a_heavy_row_does_not_hold_up_another_client()
-
-with running_server(STET_CORES="1", STET_MEMORY="384M"):
-    a_full_server_says_busy_and_serves_those_it_let_in()
-
-with running_server(STET_CORES="1", STET_MEMORY="384M"):
-    a_full_server_holds_the_replies_of_the_largest_requests()
-
-with running_server(STET_CORES="1", STET_MEMORY="384M"):
-    a_full_server_holds_the_largest_16_bit_requests_with_full_outboxes()
-
-with running_server(STET_CORES="1", STET_MEMORY="384M"):
-    a_full_server_holds_the_largest_pads_with_full_outboxes()
 
 the_largest_margin_holds_up_neither_a_client_nor_a_shutdown()
 
