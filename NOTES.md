@@ -9,7 +9,7 @@
 6. The hidden color of fully transparent pixels never bleeds into visible ones. Dropping alpha never shows it: a fully transparent area is exactly my background.
 7. I get a row as soon as I've sent the rows under it.
 8. I'm never told that an image is done when it isn't, and nobody else's image gets into mine.
-9. Reading late or slowly never changes, drops or reorders a byte. As long as I keep taking my replies, I keep my connection and get all of them. If they come to 4 MiB or less, I can send everything first.
+9. Reading late or slowly never changes, drops or reorders a byte. As long as I keep taking my replies, I keep my connection and get all of them. If they come to 4 MiB or less, I can send everything first, and still get them all.
 10. The server's memory never grows with my image's height or my box's, however late I read.
 11. The server never lets in more clients than it has memory for, wherever they come from.
 
